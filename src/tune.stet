@@ -1,0 +1,85 @@
+// Tunes, and the note lists that they're written in, such as "C D E:2 - F#5:1/2".
+import ./pan { Spot }
+
+// Twelfths can hold both quarter beats and triplets.
+pub const ticks_per_beat = 12
+
+const max_beats = 64
+
+// `tick` is when the note is struck, counted from the start of the tune.
+pub data Note { spot: Spot, tick: Int }
+
+// It has at least one note, and each note is later than the one before it.
+pub type Tune { pub readonly notes: List<Note> } where notes.size > 0
+
+pub table Problem | message: Str {
+  not_a_note      | "isn't a note such as C, F#4 or Eb5"
+  off_the_pan     | "isn't on this pan, which goes from C4 to G#5"
+  bad_length      | "needs a length such as :2, :1/2 or :1.5, in twelfths of a beat and up to {max_beats}"
+}
+
+pub type ParseError = no_notes | bad_word(Text, Problem)
+
+pub fn ParseError.message(self) -> Text {
+  match self {
+    :no_notes => "There are no notes."
+    :bad_word(word, problem) => "\"{word}\" {problem.message}."
+  }
+}
+
+// Commas and bar lines separate notes, as spaces do.
+pub fn parse(text: Str) -> Tune {
+  spaced = text.replace(",", " ").replace("|", " ")
+  var notes = List<Note>(), tick = 0
+  for word in spaced.words() {
+    (name, length) = word.cut(':')
+    if name != "-" {
+      spot = parse_spot(name) catch problem { fail ParseError.bad_word(word, problem) }
+      notes.push(Note { spot, tick })
+    }
+
+    tick += (parse_ticks(length else "1") else fail ParseError.bad_word(word, :bad_length))
+  }
+
+  if notes.is_empty() { fail ParseError.no_notes }
+  Tune { notes }
+}
+
+table semitones_above_c(letter: u8) -> Int? {
+  'c'  => 0
+  'd'  => 2
+  'e'  => 4
+  'f'  => 5
+  'g'  => 7
+  'a'  => 9
+  'b'  => 11
+  else => none
+}
+
+fn parse_spot(name: [u8]) -> Spot {
+  letter = name.first() else fail Problem.not_a_note
+  natural = semitones_above_c(letter.lower_ascii()) else fail Problem.not_a_note
+  (shift, digits) = match name.get(1) {
+    some('#') => (1, name[2..])
+    some('b') => (-1, name[2..])
+    else => (0, name[1..])
+  }
+
+  octave = match digits {
+    [] => 4
+    [digit] if digit.is_digit() => Int(digit - '0')
+    else => fail Problem.not_a_note
+  }
+
+  Spot.all.get((octave - 4) * 12 + natural + shift) else fail Problem.off_the_pan
+}
+
+// Reads a number of beats, such as 2, 1/2 or 1.5.
+fn parse_ticks(length: Str) -> Int? {
+  (above, below) = length.cut('/')
+  beats = try above.to_float()
+  divisor = try (below else "1").to_float()
+  exact = beats * F64(ticks_per_beat) / divisor
+  if exact != exact.round() { return none }
+  exact.to_int(1, max_beats * ticks_per_beat)
+}
