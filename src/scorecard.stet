@@ -1,0 +1,103 @@
+// The notes of one run, and the strike that claimed each. Times are in milliseconds.
+import ./pan { Spot }
+import ./sticks { Hand }
+
+// How far a strike may be from its note's time, either way.
+pub const window_ms = 220
+const perfect_ms = 90
+
+// A note, and the time at which it's due.
+pub data Cue { spot: Spot, at: Int }
+
+// `steps` is how far the hand has traveled since it last claimed a note.
+pub data Strike { hand: Hand, spot: Spot, at: Int, steps: Int }
+
+pub table Timing | label: Str {
+  perfect        | "Perfect"
+  early          | "Early"
+  late           | "Late"
+}
+
+pub fn Cue.timing(self, strike: Strike) -> Timing {
+  if strike.at < @at - perfect_ms {
+    :early
+  } else if strike.at > @at + perfect_ms {
+    :late
+  } else {
+    :perfect
+  }
+}
+
+pub spec fn in_order(cues: [Cue]) -> Bool {
+  every j in 0..cues.size {
+    every i in 0..j { cues[i].at <= cues[j].at }
+  }
+}
+
+spec fn fits(strike: Strike, cue: Cue) -> Bool {
+  strike.spot == cue.spot and cue.at - window_ms <= strike.at <= cue.at + window_ms
+}
+
+// `hits` has a place for each cue. A stray is a strike that claimed nothing.
+pub type Scorecard {
+  pub readonly cues: List<Cue>,
+  pub readonly hits: List<Strike?>,
+  pub readonly strays: Int = 0,
+}
+  claim @hits.size == @cues.size
+  claim in_order(@cues)
+  // A note is only ever claimed by a strike on its own spot, at about its own time.
+  claim every i in 0..@cues.size {
+    if @hits[i] is some(hit) { fits(hit, @cues[i]) }
+  }
+
+pub fn Scorecard.new(take cues: List<Cue>) -> Scorecard {
+  require every i in 1..cues.size { cues[i - 1].at <= cues[i].at }
+  claim result.cues == cues and result.hits.all(hit => hit is none)
+
+  Scorecard { hits: List<Strike?>.filled(cues.size, none), cues }
+}
+
+// Returns the position of the note that the strike claims.
+pub fn Scorecard.record(edit self, strike: Strike) -> Size? {
+  claim @cues == old @cues
+
+  // One note at most is claimed, and it wasn't claimed before.
+  claim every i in 0..@cues.size {
+    if result == i {
+      (old @hits)[i] is none and @hits[i] == strike
+    } else {
+      @hits[i] == (old @hits)[i]
+    }
+  }
+
+  claim if result is some(claimed) { claimed < @cues.size }
+
+  // A strike is a stray only if there's no note that it could have claimed.
+  claim if result is none {
+    every i in 0..@cues.size { @hits[i] is not none or not fits(strike, @cues[i]) }
+  }
+
+  claimed = @nearest_open(strike)
+  if claimed is some(i) { @hits[i] = strike } else { @strays += 1 }
+  claimed
+}
+
+// Choosing the nearest keeps one miss in a row of repeated notes from making all the others late.
+fn Scorecard.nearest_open(self, strike: Strike) -> Size? {
+  var nearest: Size? = none
+  for i in @cues.partition_point(cue => cue.at < strike.at - window_ms)..@cues.size {
+    cue = @cues[i]
+    if cue.at > strike.at + window_ms { break }
+    if cue.spot != strike.spot or @hits[i] is not none { continue }
+    if nearest is some(best) and (@cues[best].at - strike.at).abs() <= (cue.at - strike.at).abs() {
+      continue
+    }
+
+    nearest = i
+  }
+
+  nearest
+}
+
+pub fn Scorecard.hit_count(self) -> Int { @hits.count(hit => hit is not none) }
