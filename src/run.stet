@@ -1,0 +1,120 @@
+// One run through a tune: key presses go in, and move the sticks and mark the scorecard. The
+// player's keys and the game's own plans are both played here. Times are in milliseconds.
+import ./pan { Direction }
+import ./scorecard { Cue, Scorecard, Strike, Timing }
+import ./sticks { Hand, Sticks }
+
+// A busy stick remembers enough keys to cross the pan and strike. Any more are dropped, or a key
+// that was held down would keep the stick busy long after it was let go.
+const max_waiting = 7
+
+// The run goes on for this long after its last note.
+const ending_ms = 1500
+
+pub type Command = step(Direction) | strike
+
+pub data Press { at: Int, hand: Hand, command: Command }
+
+pub type Outcome = hit(Timing) | stray | blocked
+
+pub data Feedback { outcome: Outcome, at: Int }
+
+type HandState {
+  waiting: Deque<Command> = Deque.of([]),
+  steps_since_hit: Int = 0,
+  feedback: Feedback? = none,
+}
+
+pub type Run { pub readonly sticks: Sticks, pub readonly card: Scorecard, hands: [HandState; 2] }
+
+pub fn Run.new(take cues: List<Cue>) -> Run {
+  claim result.card.cues == cues and result.card.hits.all(hit => hit is none)
+
+  Run { sticks: Sticks.new(), card: Scorecard.new(cues), hands: [HandState {}, HandState {}] }
+}
+
+pub fn Run.now(self) -> Int { @sticks.now }
+
+pub fn Run.is_over(self) -> Bool {
+  @card.cues.last() is not some(last) or @now() >= last.at + ending_ms
+}
+
+// What happened when this hand last struck or was blocked.
+pub fn Run.feedback(self, hand: Hand) -> Feedback? { @hands[Int(hand)].feedback }
+
+// The command is carried out now if the stick is free, and otherwise as soon as it is.
+pub fn Run.press(edit self, hand: Hand, command: Command) {
+  claim @card.cues == old @card.cues
+
+  edit waiting = @hands[Int(hand)].waiting
+  if waiting.size < max_waiting { waiting.push_back(command) }
+  @advance_to(@now())
+}
+
+// Each waiting command is carried out at its own time, so the frame rate makes no difference.
+pub fn Run.advance_to(edit self, time: Int) {
+  require time >= @now()
+  claim @card.cues == old @card.cues
+
+  while @next_to_act() is some((hand, at)) and at <= time {
+    @sticks.wait_until(at)
+    command = @hands[Int(hand)].waiting.pop_front() else panic("the hand has a command waiting")
+    match command {
+      :step(direction) => @step(hand, direction)
+      :strike => @strike(hand)
+    }
+  }
+
+  @sticks.wait_until(time)
+}
+
+// Returns the hand whose waiting command comes first, and its time. The left hand wins a tie.
+fn Run.next_to_act(self) -> (Hand, Int)? {
+  var next: (Hand, Int)? = none
+  for hand in Hand.all {
+    if @hands[Int(hand)].waiting.is_empty() { continue }
+    at = max(@sticks.of(hand).free_at, @now())
+    if next is not some((_, earlier)) or at < earlier { next = (hand, at) }
+  }
+
+  next
+}
+
+fn Run.step(edit self, hand: Hand, direction: Direction) {
+  edit state = @hands[Int(hand)]
+  match @sticks.step(hand, direction) {
+    :moved => state.steps_since_hit += 1
+    :at_the_rim => {}
+    :blocked => {
+      // The keys behind this one were meant for a spot that the stick hasn't reached.
+      state.waiting.clear()
+      state.feedback = Feedback { outcome: :blocked, at: @sticks.now }
+    }
+  }
+}
+
+fn Run.strike(edit self, hand: Hand) {
+  edit state = @hands[Int(hand)]
+  at = @sticks.now
+  stroke = Strike { hand, spot: @sticks.strike(hand), at, steps: state.steps_since_hit }
+  if @card.record(stroke) is some(claimed) {
+    state.steps_since_hit = 0
+    state.feedback = Feedback { outcome: :hit(@card.cues[claimed].timing(stroke)), at }
+  } else {
+    state.feedback = Feedback { outcome: :stray, at }
+  }
+}
+
+// Plays the presses that are due after now and by `time`. They have to be in order.
+pub fn Run.follow(edit self, presses: [Press], time: Int) {
+  claim @card.cues == old @card.cues
+
+  first = presses.partition_point(press => press.at <= @now())
+  for press in presses[first..] {
+    if press.at > time { break }
+    @advance_to(press.at)
+    @press(press.hand, press.command)
+  }
+
+  @advance_to(time)
+}
