@@ -1,0 +1,33 @@
+fn tempos_for(notes: Str) -> List<Int> {
+  offers_for(tune.parse(notes)).map(offer => Int(offer.tempo))
+}
+
+test "notes are timed by the tempo" {
+  expect cues_for(tune.parse("- C:1/2 D:2 E"), 120).map(cue => cue.at) == [4500, 4750, 5750]
+}
+
+test "a tune is offered up to the tempo that the sticks can manage" {
+  // These need 425 ms for each note, which is 141 beats a minute.
+  expect tempos_for("F#4 D4 F4") == [30, 40, 50, 60, 70, 80, 90, 100, 110, 120, 130, 140]
+  expect tempos_for("C").size == 22
+}
+
+test "a tune can be too quick at every tempo" {
+  expect tempos_for("F#4:1/12 D4:1/12 F4").is_empty()
+}
+
+test "the check refuses a plan that misses, is late, strays or runs into the other stick" {
+  cues = [Cue { spot: :d5, at: 4000 }]
+  up = Press { at: 100, hand: :right, command: :step(:up) }
+  strike = Press { at: 4000, hand: :right, command: :strike }
+  expect is_workable(cues, [up, strike])
+
+  expect not is_workable(cues, []) and not is_workable(cues, [strike])
+  expect not is_workable(cues, [Press { ..up, at: 3900 }, strike])
+  expect not is_workable(cues, [up, Press { ..strike, at: 3999 }])
+  expect not is_workable(cues, [up, Press { ..strike, at: 1000 }, strike])
+
+  commands: List<run.Command> = [:step(:up), :step(:right), :step(:right)]
+  in_the_way = commands.map(command => Press { at: 1, hand: :left, command })
+  expect not is_workable(cues, in_the_way + [Press { ..up, at: 2000 }, strike])
+}
