@@ -1,0 +1,33 @@
+// A tune on the menu, with the tempos that it's offered at.
+import ./offer { Offer, slowest_tempo }
+import ./tune
+
+pub type Piece { pub readonly title: Text, pub readonly offers: Frozen<List<Offer>>, chosen: Size }
+  where chosen < offers.size
+
+pub type Unplayable { pub message: Text }
+
+pub fn Piece.new(title: Str, notes: Str) -> Piece {
+  parsed = tune.parse(notes) catch e { fail Unplayable { message: e.message() } }
+  offers = offer.offers_for(parsed)
+  if offers.is_empty() {
+    fail Unplayable {
+      message: "No way was found to reach every note in time, even at {slowest_tempo} beats a minute.",
+    }
+  }
+
+  // The fastest tempo takes a machine's fingers, so a piece starts well below it.
+  Piece { title, chosen: (offers.size - 1) / 4, offers: Frozen.of(offers) }
+}
+
+pub fn Piece.offer(self) -> read Offer { @offers[@chosen] }
+
+pub fn Piece.fastest(self) -> read Offer { @offers[@offers.size - 1] }
+
+pub fn Piece.speed_up(edit self) {
+  if @chosen + 1 < @offers.size { @chosen += 1 }
+}
+
+pub fn Piece.slow_down(edit self) {
+  if @chosen > 0 { @chosen -= 1 }
+}

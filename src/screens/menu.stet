@@ -1,0 +1,41 @@
+// The screen on which the player picks a tune and a tempo.
+import extra/term_ui as ui
+import /src/app { App }
+import /src/piece { Piece }
+import ./palette
+
+const columns = [
+  ui.TableColumn { title: "Tune", width: :fill },
+  ui.TableColumn { title: "Notes", width: :fixed(7), align: :right },
+  ui.TableColumn { title: "Beats a minute", width: :fixed(16), align: :right },
+  ui.TableColumn { title: "Fastest", width: :fixed(9), align: :right },
+]
+
+pub fn show(edit app: App) {
+  ui.column(gap: 1, padding: (2, 1), () => {
+    ui.label("Two Sticks, One Pan", style: palette.bright)
+    ui.text(
+      "Move a stick to each note, and strike as the note reaches the line. The sticks take "
+        + "time to travel and can't pass through each other, so plan which hand will be free."
+    )
+    app.selected = ui.table_list("tunes", columns, app.pieces.size, app.selected, (row, column) => {
+      ui.label(cell(app.pieces[row], column, row == app.selected), align: columns[column].align)
+    })
+
+    ui.label("↑↓ tune   ←→ tempo   q quit", style: palette.faint)
+  })
+
+  if ui.is_pressed(:left) { app.piece().slow_down() }
+  if ui.is_pressed(:right) { app.piece().speed_up() }
+  if ui.is_pressed(:char('q')) { ui.quit() }
+}
+
+fn cell(piece: Piece, column: Size, is_selected: Bool) -> Text {
+  tempo = "{piece.offer().tempo}".pad_start(3)
+  match column {
+    0 => piece.title
+    1 => "{piece.offer().cues.size}"
+    2 => if is_selected { "‹ {tempo} ›" } else { "{tempo}  " }
+    else => "{piece.fastest().tempo}"
+  }
+}
