@@ -1,8 +1,11 @@
 // The state of the whole program. This module knows nothing about drawing or keys.
+import ./game { Game }
 import ./piece { Piece }
 import ./songs { Song }
 
-pub data App { pieces: List<Piece>, selected: Size = 0 }
+pub type Screen = menu | stage(Game)
+
+pub data App { pieces: List<Piece>, selected: Size = 0, screen: Screen = :menu }
 
 pub fn App.new() -> App {
   App {
@@ -13,3 +16,5 @@ pub fn App.new() -> App {
 }
 
 pub fn App.piece(self) -> edit Piece { @pieces[@selected] }
+
+pub fn App.play(edit self, clock: Int) { @screen = :stage(Game.new(@piece().offer(), clock)) }

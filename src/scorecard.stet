@@ -101,3 +101,14 @@ fn Scorecard.nearest_open(self, strike: Strike) -> Size? {
 }
 
 pub fn Scorecard.hit_count(self) -> Int { @hits.count(hit => hit is not none) }
+
+// Returns the first few notes that can still be claimed.
+pub fn Scorecard.open_cues(self, now: Int, limit: Size) -> List<Cue> {
+  var open = List<Cue>()
+  for i in @cues.partition_point(cue => cue.at < now - window_ms)..@cues.size {
+    if open.size == limit { break }
+    if @hits[i] is none { open.push(@cues[i]) }
+  }
+
+  open
+}

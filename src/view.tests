@@ -1,6 +1,9 @@
 // These tests press keys and read the screen, with no terminal.
 import extra/term_ui as ui
+import ./pan { Spot }
+import ./run { Run }
 
+const escape = "\x1b"
 const down = "\x1b[B"
 const right = "\x1b[C"
 const left = "\x1b[D"
@@ -25,6 +28,25 @@ fn Player.press(edit self, keys: Str) {
 
 fn Player.sees(edit self, text: Str) -> Bool { @screen().contains(text) }
 
+fn Player.wait(edit self, ms: Int) {
+  for done in 0..ms by 250 {
+    @session.advance(Duration.from_ms(min(ms - done, 250)))
+    _ = @screen()
+  }
+}
+
+fn Player.run(self) -> Run {
+  :stage(game) = @app.screen else panic("no tune is being played")
+  game.run
+}
+
+// The first tune is Hot Cross Buns, whose first note is an E4 at four seconds.
+fn on_stage() -> Player {
+  var player = Player.new()
+  player.press("\r")
+  player
+}
+
 test "the menu's tempo stays among those on offer" {
   var player = Player.new()
   player.press(down + right.repeat(30))
@@ -32,4 +54,55 @@ test "the menu's tempo stays among those on offer" {
   expect player.sees("‹ {player.app.piece().fastest().tempo} ›")
   player.press(left.repeat(30))
   expect player.sees("‹  30 ›")
+}
+
+test "each hand has its own keys, in either case" {
+  (keys, left_spot, right_spot) = each(
+    ("wi", Spot.d_sharp5, Spot.d5),
+    ("aL", Spot.a_sharp4, Spot.d4),
+    ("Sj", Spot.f4, Spot.c5),
+    ("dk", Spot.c5, Spot.g4),
+  )
+  var player = on_stage()
+  player.press(keys)
+  expect player.run().sticks.left.spot == left_spot and player.run().sticks.right.spot == right_spot
+}
+
+test "the stage tells of hits, strays and blocks" {
+  var player = on_stage()
+  player.press("dddd")
+  player.wait(300)
+  expect player.sees("Blocked")
+  player.press("iil")
+  player.wait(3700)
+  player.press("hf")
+  expect player.sees("Perfect") and player.sees("Stray") and player.sees("1 of 17 hit")
+  player.press(escape)
+  expect player.sees("Fastest")
+}
+
+test "nothing moves during a pause" {
+  var player = on_stage()
+  player.wait(500)
+  player.press(" w")
+  player.wait(2000)
+  expect player.sees("Paused") and player.run().sticks.left.spot == :f5
+  player.press(" ")
+  player.wait(250)
+  expect player.run().now() == 750
+}
+
+test "the game pauses if it was suspended" {
+  var player = on_stage()
+  player.session.advance(1m)
+  expect player.sees("Paused") and player.run().now() == 0
+}
+
+test "the game pauses in a terminal that's too small" {
+  var player = on_stage()
+  player.session.resize(each((79, 24), (80, 23)))
+  expect player.sees("needs a terminal of 80 by 24")
+  player.wait(16)  // The next frame pauses it.
+  player.wait(2000)
+  expect player.run().now() == 16
 }
