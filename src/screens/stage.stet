@@ -5,11 +5,12 @@ import /src/game { Game }
 import /src/run { Command, Outcome }
 import /src/sticks { Hand }
 import ./drum
+import ./lane
 import ./palette
 
 const width = 80
 const height = 24
-const drum_row = 6
+const drum_row = 1 + lane.height
 const panel_width = 16
 
 const frame_time = 16ms
@@ -75,6 +76,7 @@ fn draw(game: Game, title: Str) -> Frame {
   tally = "{card.hit_count()} of {card.cues.size} hit"
   frame.put(width - 1 - tally.size, 0, tally, palette.strong)
 
+  frame.put_frame(0, 1, lane.draw(game.run, game.offer.tempo, width))
   frame.put_frame((width - drum.width) / 2, drum_row, drum.draw(game.run))
   for hand in Hand.all { draw_panel(edit frame, game, hand) }
 

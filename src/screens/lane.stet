@@ -1,0 +1,76 @@
+// Draws the tune scrolling toward the strike line. A note's row here is its row on the pan.
+import extra/tui { Frame, Style }
+import /src/offer { Tempo, lead_in_ms }
+import /src/run { Run }
+import /src/scorecard { Cue, window_ms }
+import ./palette
+
+pub const height = 5
+
+const line_column = 10
+
+// A note's name and a space.
+const note_width = 4
+
+const slowest_ms_per_column = 80
+const fastest_ms_per_column = 30
+
+pub fn draw(run: Run, tempo: Tempo, width: Int) -> Frame {
+  var frame = Frame.new((width, height))
+  cues = run.card.cues
+  scale = ms_per_column(cues)
+  start = run.now() - (line_column + note_width) * scale
+  end = run.now() + (width - line_column) * scale
+
+  // The game is silent, so the beat has to be seen.
+  for beat in (start - lead_in_ms) * tempo / 60_000..=(end - lead_in_ms) * tempo / 60_000 {
+    at = lead_in_ms + beat * 60_000 / tempo
+    draw_line(edit frame, column_of(at - run.now(), scale), "·", palette.faint)
+  }
+
+  draw_line(edit frame, line_column, "┃", palette.strong)
+
+  for i in cues.partition_point(cue => cue.at < start)..cues.partition_point(cue => cue.at <= end) {
+    cue = cues[i]
+    style = match run.card.hits[i] {
+      some(hit) => Style { ..palette.of_hand(hit.hand), reverse: true }
+      none if run.now() > cue.at + window_ms => Style { ..palette.bad, strike: true }
+      none => Style { ..palette.bright, reverse: run.now() >= cue.at - window_ms }
+    }
+
+    frame.put(column_of(cue.at - run.now(), scale), cue.spot.row, cue.spot.label, style)
+  }
+
+  frame
+}
+
+// A tune with quick notes scrolls faster, so that their names don't run together.
+fn ms_per_column(cues: [Cue]) -> Int {
+  var scale = slowest_ms_per_column
+  for i in 1..cues.size {
+    scale = min(scale, (cues[i].at - cues[i - 1].at) / note_width)
+  }
+
+  max(scale, fastest_ms_per_column)
+}
+
+// Rounds to the nearest column, so that a note is on the line at the moment that it's due.
+fn column_of(ms_ahead: Int, scale: Int) -> Int {
+  line_column + (ms_ahead + scale / 2).floor_div(scale)
+}
+
+fn draw_line(edit frame: Frame, column: Int, mark: Str, style: Style) {
+  for row in 0..height { frame.put(column, row, mark, style) }
+}
+
+test "a note scrolls in, and starts on the line when it's due" {
+  var run = Run.new([Cue { spot: :e4, at: 4000 }])
+  expect draw(run, 60, 80).text().lines()[1].char_list().find('E') == line_column + 50
+  run.advance_to(4000)
+  expect draw(run, 60, 80).text().lines()[1].char_list().find('E') == line_column
+}
+
+test "quick notes don't run together" {
+  run = Run.new([Cue { spot: :c_sharp4, at: 500 }, Cue { spot: :f_sharp4, at: 660 }])
+  expect draw(run, 60, 80).text().contains("C#4 F#4")
+}
