@@ -1,9 +1,22 @@
 // The state of the whole program. This module knows nothing about drawing or keys.
+import ./comparison { Comparison, Way }
 import ./game { Game }
+import ./offer { Offer }
 import ./piece { Piece }
 import ./songs { Song }
 
-pub type Screen = menu | stage(Game)
+pub data Review { offer: Offer, comparison: Comparison, strays: Int }
+
+pub fn Review.of(finished: Game) -> Review {
+  card = finished.run.card
+  Review {
+    offer: copy finished.offer,
+    comparison: Comparison { played: Way.of(card), easy: Way.of(finished.offer.planned_card()) },
+    strays: card.strays,
+  }
+}
+
+pub type Screen = menu | stage(Game) | review(Review)
 
 pub data App { pieces: List<Piece>, selected: Size = 0, screen: Screen = :menu }
 

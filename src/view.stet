@@ -1,7 +1,8 @@
 // Chooses the screen to show, and moves between screens.
 import extra/term_ui as ui
-import ./app { App }
+import ./app { App, Review }
 import ./screens/menu
+import ./screens/review
 import ./screens/stage
 
 // This runs again after every key or timer, so the screens change the state only inside handlers.
@@ -11,7 +12,14 @@ pub fn show(edit app: App) {
     :menu => menu.show(edit app)
     :stage(game) => {
       stage.show(edit game, title)
-      if game.run.is_over() or ui.is_pressed(:escape) { app.screen = :menu }
+      if game.run.is_over() { app.screen = :review(Review.of(game)) }
+    }
+    // None of a stick's keys does anything here, since the player may still be pressing them.
+    :review(finished) => {
+      review.show(finished, title)
+      if ui.is_pressed(:char('r')) { app.play(ui.elapsed().ms()) }
     }
   }
+
+  if ui.is_pressed(:escape) { app.screen = :menu }
 }

@@ -1,7 +1,7 @@
 // These tests press keys and read the screen, with no terminal.
 import extra/term_ui as ui
 import ./pan { Spot }
-import ./run { Run }
+import ./run { Press, Run }
 
 const escape = "\x1b"
 const down = "\x1b[B"
@@ -105,4 +105,46 @@ test "the game pauses in a terminal that's too small" {
   player.wait(16)  // The next frame pauses it.
   player.wait(2000)
   expect player.run().now() == 16
+}
+
+fn key_for(press: Press) -> Text {
+  keys = if press.hand is :left { "wsadf" } else { "ikjlh" }
+  at = if press.command is :step(direction) { Int(direction) } else { 4 }
+  keys[at..at + 1]
+}
+
+// Starts the selected tune, and types the keys of the game's plan, each at its time.
+fn Player.play_the_plan(edit self) {
+  @press("\r")
+  plan = copy @app.piece().offer().plan
+  for press in plan {
+    @wait(press.at - @run().now())
+    @press(key_for(press))
+  }
+
+  @wait(1500)
+}
+
+test "every song can be played from the keyboard at its fastest tempo" {
+  set_time_limit(120s)
+  var player = Player.new()
+  player.press(down.repeat(each(0..player.app.pieces.size)) + right.repeat(30))
+  player.play_the_plan()
+  count = player.app.piece().offer().cues.size
+  expect player.sees("You   {count} of {count} hit, {count} perfect") and player.sees("0 strays")
+  expect player.sees("as easily as the game's own way")
+}
+
+test "the review shows both hands for each note, and offers a retry" {
+  var player = on_stage()
+  player.press("wwddd")
+  player.wait(4000)
+  player.press("f")
+  player.wait(20_000)
+  expect player.sees("Note  E4≠  D4")
+    and player.sees("You   L5   miss")
+    and player.sees("Easy  R3   R2")
+  expect player.sees("You used the easy hand for 0 of the 1 that you hit.")
+  player.press("wasdfijklh r")
+  expect player.sees("0 of 17 hit") and player.run().now() == 0
 }

@@ -1,0 +1,74 @@
+// Sets the player's choice of hands beside the easy one that the game worked out.
+import ./effort { Effort }
+import ./scorecard { Scorecard }
+import ./sticks { Hand }
+
+// The hand that played a note, and how it got there from its last note.
+pub data Trip { hand: Hand, steps: Int, is_rushed: Bool }
+
+// One way through a tune. `trips` has a place for each note, which is none for a miss.
+pub data Way { trips: List<Trip?> = [], effort: Effort = Effort {}, perfects: Int = 0 }
+
+pub fn Way.of(card: Scorecard) -> Way {
+  // Each note is shown with the hand that claimed it, and a miss as a miss.
+  claim result.trips.size == card.hits.size
+  claim every i in 0..card.hits.size { result.trips[i]?.hand == card.hits[i]?.hand }
+
+  var way = Way {}, last_note_at = [0, 0]
+  for i, cue in card.cues {
+    hit = card.hits[i] else {
+      way.trips.push(none)
+      continue
+    }
+
+    gap = cue.at - replace(edit last_note_at[Int(hit.hand)], cue.at)
+    way.trips.push(Trip {
+      hand: hit.hand,
+      steps: hit.steps,
+      is_rushed: effort.is_rushed(hit.steps, gap),
+    })
+
+    way.effort = way.effort.with_trip(hit.steps, gap)
+    if cue.timing(hit) is :perfect { way.perfects += 1 }
+  }
+
+  way
+}
+
+pub fn Way.hit_count(self) -> Int { @trips.count(trip => trip is not none) }
+
+pub table Verdict | message: Str {
+  missed          | "Some notes got away. See which hand the easy way keeps free for them."
+  easier          | "Every note, and more easily than the game's own way!"
+  as_easy         | "Every note, and as easily as the game's own way."
+  wandering       | "Every note, with the easy hands. The sticks could take shorter paths."
+  harder          | "Every note, but there's an easier choice of hands."
+}
+
+pub data Comparison { played: Way, easy: Way } where played.trips.size == easy.trips.size
+
+// Whether the note was hit, but not by the hand that the easy way uses.
+pub fn Comparison.differs_at(self, note: Size) -> Bool {
+  @played.trips[note] is some(trip) and trip.hand != @easy.trips[note]?.hand
+}
+
+// The number of notes that were hit with the easy way's hand.
+pub fn Comparison.agreements(self) -> Int {
+  var count = 0
+  for note, trip in @played.trips {
+    if trip is not none and not @differs_at(note) { count += 1 }
+  }
+
+  count
+}
+
+// Skipping notes saves steps, so only a complete run can count as easy.
+pub fn Comparison.verdict(self) -> Verdict {
+  claim (result is :missed) == @played.trips.any(trip => trip is none)
+
+  if @played.trips.any(trip => trip is none) { return :missed }
+  extra = @played.effort.total() - @easy.effort.total()
+  if extra < 0 { return :easier }
+  if extra == 0 { return :as_easy }
+  if @agreements() == @played.trips.size { :wandering } else { :harder }
+}

@@ -1,0 +1,33 @@
+import ./scorecard { Cue, Strike }
+
+// Plays notes that are a second apart, each with a hand and a number of steps, or not at all.
+fn way(trips: [(Hand, Int)?]) -> Way {
+  var card = Scorecard.new(List.filled_by(trips.size, i => Cue { spot: :c4, at: 4000 + i * 1000 }))
+  for i, trip in trips {
+    (hand, steps) = trip else continue
+    _ = card.record(Strike { hand, spot: :c4, at: card.cues[i].at, steps })
+  }
+
+  Way.of(card)
+}
+
+fn against_easy(trips: [(Hand, Int)?]) -> Comparison {
+  Comparison { played: way(trips), easy: way([(:left, 2), (:right, 2), (:left, 2)]) }
+}
+
+test "a trip is rushed if it takes over half the time since that hand's own last note" {
+  expect way([(:left, 1), (:left, 4)]).effort == Effort { steps: 5, rushes: 1 }
+  expect way([(:left, 1), (:left, 3)]).effort == Effort { steps: 4, rushes: 0 }
+  expect way([(:left, 1), (:right, 1), (:left, 4)]).effort == Effort { steps: 6, rushes: 0 }
+}
+
+test "a miss neither agrees nor differs" {
+  comparison = against_easy([(:left, 2), none, (:right, 2)])
+  expect [0, 1, 2].map(note => comparison.differs_at(note)) == [false, false, true]
+  expect comparison.agreements() == 1 and comparison.verdict() == :missed
+}
+
+expect against_easy([(:left, 2), (:right, 1), (:right, 2)]).verdict() == :easier
+expect against_easy([(:right, 2), (:left, 2), (:left, 2)]).verdict() == :as_easy
+expect against_easy([(:left, 4), (:right, 2), (:left, 2)]).verdict() == :wandering
+expect against_easy([(:left, 1), (:left, 1), (:left, 4)]).verdict() == :harder
