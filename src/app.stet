@@ -16,9 +16,17 @@ pub fn Review.of(finished: Game) -> Review {
   }
 }
 
-pub type Screen = menu | stage(Game) | review(Review)
+pub type Screen = menu | composer | stage(Game) | review(Review)
 
-pub data App { pieces: List<Piece>, selected: Size = 0, screen: Screen = :menu }
+pub data App {
+  pieces: List<Piece>,
+  selected: Size = 0,
+  screen: Screen = :menu,
+  // The notes that the player has typed, and why they were refused if they were.
+  draft: Text = "",
+  draft_problem: Text = "",
+  typed_count: Int = 0,
+}
 
 pub fn App.new() -> App {
   App {
@@ -31,3 +39,21 @@ pub fn App.new() -> App {
 pub fn App.piece(self) -> edit Piece { @pieces[@selected] }
 
 pub fn App.play(edit self, clock: Int) { @screen = :stage(Game.new(@piece().offer(), clock)) }
+
+// Puts a piece at the end of the menu, and selects it.
+pub fn App.add(edit self, take added: Piece) {
+  @selected = @pieces.size
+  @pieces.push(added)
+}
+
+// The draft is kept, so that the player can come back and change it.
+pub fn App.add_draft(edit self) {
+  typed = Piece.new("Your tune {@typed_count + 1}", @draft) catch e {
+    @draft_problem = e.message
+    return
+  }
+
+  @add(typed)
+  @typed_count += 1
+  @screen = :menu
+}

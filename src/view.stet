@@ -1,6 +1,7 @@
 // Chooses the screen to show, and moves between screens.
 import extra/term_ui as ui
 import ./app { App, Review }
+import ./screens/composer
 import ./screens/menu
 import ./screens/review
 import ./screens/stage
@@ -10,6 +11,7 @@ pub fn show(edit app: App) {
   title = app.piece().title
   match edit app.screen {
     :menu => menu.show(edit app)
+    :composer => composer.show(edit app)
     :stage(game) => {
       stage.show(edit game, title)
       if game.run.is_over() { app.screen = :review(Review.of(game)) }

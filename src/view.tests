@@ -148,3 +148,29 @@ test "the review shows both hands for each note, and offers a retry" {
   player.press("wasdfijklh r")
   expect player.sees("0 of 17 hit") and player.run().now() == 0
 }
+
+test "a typed tune joins the menu, and can be played" {
+  var player = Player.new()
+  player.press("tC E G C5:2\r")
+  expect player.sees("Your tune 1") and player.app.piece().offer().cues.size == 4
+  player.play_the_plan()
+  expect player.sees("Your tune 1 at") and player.sees("You   4 of 4 hit")
+}
+
+test "a mistake in a typed tune is explained, until it's edited" {
+  var player = Player.new()
+  player.press("tC q\r")
+  expect player.sees(`"q" isn't a note`)
+  player.press("\x7f")
+  expect not player.sees("isn't a note")
+  player.press("\r")
+  expect player.sees("Your tune 1")
+}
+
+test "a typed tune that's too quick at every tempo isn't offered" {
+  var player = Player.new()
+  player.press("tF#:1/12 D:1/12 F\r")
+  expect player.sees("No way was found")
+  player.press(escape)
+  expect player.sees("Fastest") and not player.sees("Your tune")
+}
