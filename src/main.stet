@@ -1,16 +1,22 @@
-// two-sticks
+// two-sticks [FILE]
 //
 // A silent rhythm game for two sticks and a steel pan.
 import cli
 import io
 import screen_io { ScreenIo }
+import system
 import terminal
 import extra/term_ui as ui
 import ./app { App }
+import ./piece { Piece }
 import ./view
 
 // Plays scrolling tunes on a steel pan.
-data Options is cli.Cli {}
+data Options {
+  file: cli.File?,  // a list of notes, such as "C E G C5:2", to add to the menu
+}
+
+Options is cli.Cli { file as "FILE" }
 
 // How long the program has to finish after a signal such as SIGTERM.
 const time_to_stop = 5s
@@ -30,9 +36,29 @@ fn run_on_screen(edit app: App) -> ui.Ending {
   ending
 }
 
+fn load(file: cli.File) -> Piece {
+  notes = io.read_text(file.path())
+  (before, after) = file.text().cut_last('/')
+
+  // Some editors begin a file with a byte-order mark.
+  Piece.new(after else before, notes.trim_prefix("\u{feff}"))
+}
+
 fn main() -> u8 {
-  _ = cli.read<Options>("two-sticks") catch e { return cli.report(e) }
+  options = cli.read<Options>("two-sticks") catch e { return cli.report(e) }
   var app = App.new()
+  if options.file is some(file) {
+    supplied = load(file) catch e {
+      return match e {
+        io.Error(reason) => io.report(1, "two-sticks: {reason}")
+        piece.Unplayable(why) =>
+          io.report(1, "two-sticks: {file}: {system.unquoted_line(why.message)}")
+      }
+    }
+
+    app.add(supplied)
+  }
+
   ending = run_on_screen(edit app) catch e {
     return io.report(1, "two-sticks: can't use the terminal: {e}")
   }

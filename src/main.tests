@@ -1,9 +1,10 @@
 // These tests run the real main on a fake terminal. Time is simulated, so waiting takes no time.
 import sockets { FakeSignals }
-import system { FakeEnv, FakeLog, FakeStdin, FakeStdout }
+import system { FakeDisk, FakeEnv, FakeLog, FakeStdin, FakeStdout }
 import unix { FakeTerminal }
 
 with Env = FakeEnv.new(),
+  Fs, Disk = FakeDisk.new(),
   Log = FakeLog.new(),
   Signals = FakeSignals.new(),
   Stdin = FakeStdin { input: [], stays_open: true },
@@ -34,4 +35,33 @@ test "the terminal is put back after SIGTERM" {
 test "it says so if there's no terminal" {
   Terminal.attached = false
   expect main() == 1 and Log.lines.any(line => line.contains("can't use the terminal"))
+}
+
+fn supply(notes: Str) {
+  Env.arguments = ["song.txt"]
+  Fs.files["song.txt"] = copy notes.bytes
+}
+
+test "a tune from a file is played through to its review" {
+  run_as_written()
+  supply("\u{feff}F5\r\n")
+  Stdin.after(1s, "\r")
+  Stdin.after(5s, "f")
+  Stdin.after(8s, "\x1b")
+  Stdin.after(9s, "q")
+  expect main() == 0
+  expect Stdout.out.contains("song.txt at") and Stdout.out.contains("1 of 1 hit, 1 perfect")
+}
+
+test "a file that can't be played is refused, with the reason" {
+  run_as_written()
+  (notes, reason) = each(("C H", "isn't a note"), ("", "no notes"), ("C:1/12 E:1/12 G#", "No way"))
+  supply(notes)
+  expect main() == 1 and Log.lines.any(line => line.contains(reason))
+}
+
+test "a missing file is refused" {
+  run_as_written()
+  Env.arguments = ["song.txt"]
+  expect main() == 1 and Log.lines.any(line => line.contains("no such file"))
 }
