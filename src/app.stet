@@ -16,7 +16,8 @@ pub fn Review.of(finished: Game) -> Review {
   }
 }
 
-pub type Screen = menu | composer | stage(Game) | review(Review)
+// A demonstration holds the review that it was started from, to go back to.
+pub type Screen = menu | composer | stage(Game) | review(Review) | demonstration(Game, Review?)
 
 pub data App {
   pieces: List<Piece>,
@@ -38,7 +39,22 @@ pub fn App.new() -> App {
 
 pub fn App.piece(self) -> edit Piece { @pieces[@selected] }
 
-pub fn App.play(edit self, clock: Int) { @screen = :stage(Game.new(@piece().offer(), clock)) }
+pub fn App.play(edit self, clock: Int) {
+  @screen = :stage(Game.new(@piece().offer(), :player, clock))
+}
+
+pub fn App.demonstrate(edit self, clock: Int) {
+  interrupted: Review? = if @screen is :review(shown) { shown } else { none }
+  @screen = :demonstration(Game.new(@piece().offer(), :demonstration, clock), interrupted)
+}
+
+pub fn App.go_back(edit self) {
+  @screen = if @screen is :demonstration(_, some(interrupted)) {
+    :review(interrupted)
+  } else {
+    :menu
+  }
+}
 
 // Puts a piece at the end of the menu, and selects it.
 pub fn App.add(edit self, take added: Piece) {

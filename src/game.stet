@@ -6,7 +6,11 @@ import ./sticks { Hand }
 // After a longer gap between frames, as when the program was suspended, the game pauses itself.
 const longest_frame_ms = 1000
 
+// In a demonstration, the game plays its own plan and the sticks' keys do nothing.
+pub type Performer = player | demonstration
+
 pub type Game {
+  pub readonly performer: Performer,
   pub readonly offer: Offer,
   pub readonly run: Run,
   pub readonly is_paused: Bool = false,
@@ -15,19 +19,24 @@ pub type Game {
   // The notes being played are the very ones that a workable plan was found for.
   claim @run.card.cues == @offer.cues
 
-pub fn Game.new(take chosen: Offer, clock: Int) -> Game {
-  Game { run: Run.new(chosen.cues), offer: chosen, last_clock: clock }
+pub fn Game.new(take chosen: Offer, performer: Performer, clock: Int) -> Game {
+  Game { performer, run: Run.new(chosen.cues), offer: chosen, last_clock: clock }
 }
 
 pub fn Game.tick(edit self, clock: Int) {
   elapsed = clock - replace(edit @last_clock, clock)
   if elapsed > longest_frame_ms { @is_paused = true }
-  if not @is_paused { @run.advance_to(@run.now() + elapsed) }
+  if @is_paused { return }
+
+  match @performer {
+    :player => @run.advance_to(@run.now() + elapsed)
+    :demonstration => @run.follow(@offer.plan, @run.now() + elapsed)
+  }
 }
 
 pub fn Game.press(edit self, hand: Hand, command: Command, clock: Int) {
   @tick(clock)
-  if not @is_paused { @run.press(hand, command) }
+  if @performer is :player and not @is_paused { @run.press(hand, command) }
 }
 
 pub fn Game.set_paused(edit self, is_paused: Bool, clock: Int) {

@@ -16,12 +16,17 @@ pub fn show(edit app: App) {
       stage.show(edit game, title)
       if game.run.is_over() { app.screen = :review(Review.of(game)) }
     }
+    :demonstration(game, _) => {
+      stage.show(edit game, title)
+      if game.run.is_over() { app.go_back() }
+    }
     // None of a stick's keys does anything here, since the player may still be pressing them.
     :review(finished) => {
       review.show(finished, title)
       if ui.is_pressed(:char('r')) { app.play(ui.elapsed().ms()) }
+      if ui.is_pressed(:char('v')) { app.demonstrate(ui.elapsed().ms()) }
     }
   }
 
-  if ui.is_pressed(:escape) { app.screen = :menu }
+  if ui.is_pressed(:escape) { app.go_back() }
 }

@@ -174,3 +174,57 @@ test "a typed tune that's too quick at every tempo isn't offered" {
   player.press(escape)
   expect player.sees("Fastest") and not player.sees("Your tune")
 }
+
+test "a demonstration hits every note whatever is pressed, and then goes back" {
+  var player = Player.new()
+  player.press("tC E G\rv")
+  player.press("wwfjjh")
+  player.wait(6000)
+  expect player.sees("The game is playing") and player.sees("3 of 3 hit")
+  player.wait(2000)
+  expect player.sees("Fastest")
+}
+
+test "a demonstration goes back to the review that it was started from" {
+  var player = Player.new()
+  player.press("tC\r\r")
+  player.wait(5500)
+  review_screen = player.screen()
+  player.press("v")
+  expect player.sees("The game is playing")
+  player.press(escape)
+  expect player.screen() == review_screen and player.sees("You   0 of 1 hit")
+}
+
+type Action = key(u8) | wait(u8) | resize(u8, u8)
+
+const all_keys: List<Text> = [
+  "\r",
+  escape,
+  down,
+  left,
+  right,
+  " ",
+  "w",
+  "d",
+  "f",
+  "j",
+  "h",
+  "r",
+  "t",
+  "v",
+]
+
+test "no keys, waits or sizes make it panic" (actions: List<Action>) {
+  var player = Player.new()
+  player.press("tC E\r")
+  for action in actions.first_items(30) {
+    match action {
+      :key(choice) => player.press(all_keys[choice % all_keys.size])
+      :wait(length) => player.wait(Int(length) * 25)
+      :resize(columns, rows) => player.session.resize((Int(columns), Int(rows) / 4))
+    }
+  }
+
+  _ = player.screen()
+}

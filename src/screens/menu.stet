@@ -22,12 +22,16 @@ pub fn show(edit app: App) {
       ui.label(cell(app.pieces[row], column, row == app.selected), align: columns[column].align)
     })
 
-    ui.label("↑↓ tune   ←→ tempo   Enter play   t type a tune   q quit", style: palette.faint)
+    ui.label(
+      "↑↓ tune   ←→ tempo   Enter play   v view the easy way   t type a tune   q quit",
+      style: palette.faint,
+    )
   })
 
   if ui.is_pressed(:left) { app.piece().slow_down() }
   if ui.is_pressed(:right) { app.piece().speed_up() }
   if ui.is_pressed(:enter) { app.play(ui.elapsed().ms()) }
+  if ui.is_pressed(:char('v')) { app.demonstrate(ui.elapsed().ms()) }
   if ui.is_pressed(:char('t')) { app.screen = :composer }
   if ui.is_pressed(:char('q')) { ui.quit() }
 }

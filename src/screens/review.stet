@@ -31,7 +31,7 @@ pub fn show(review: Review, title: Str) {
         "L2: left hand, two steps   !: rushed   ≠: not the easy way's hand",
         style: palette.faint,
       )
-      ui.label("↑↓ scroll   r retry   Esc menu", style: palette.faint)
+      ui.label("↑↓ scroll   r retry   v view the easy way   Esc menu", style: palette.faint)
     })
   })
 }

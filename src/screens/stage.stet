@@ -1,7 +1,7 @@
 // The screen on which a tune is played.
 import extra/term_ui as ui
-import extra/tui { Frame }
-import /src/game { Game }
+import extra/tui { Frame, Style }
+import /src/game { Game, Performer }
 import /src/run { Command, Outcome }
 import /src/sticks { Hand }
 import ./drum
@@ -80,19 +80,15 @@ fn draw(game: Game, title: Str) -> Frame {
   frame.put_frame((width - drum.width) / 2, drum_row, drum.draw(game.run))
   for hand in Hand.all { draw_panel(edit frame, game, hand) }
 
-  if game.is_paused {
-    put_centered(
-      edit frame,
-      width / 2,
-      height - 1,
-      "Paused. Space goes on, and Esc goes to the menu.",
-      palette.bright,
-    )
-  } else {
-    put_centered(edit frame, width / 2, height - 1, "Space pause   Esc menu", palette.faint)
-  }
-
+  (hint, style) = footer(game.performer, game.is_paused)
+  put_centered(edit frame, width / 2, height - 1, hint, style)
   frame
+}
+
+table footer(performer: Performer, is_paused: Bool) -> (Str, Style) {
+  _              | true  => ("Paused   Space go on   Esc back", palette.bright)
+  :player        | false => ("Space pause   Esc back", palette.faint)
+  :demonstration | false => ("The game is playing the easy way   Space pause   Esc back", palette.bright)
 }
 
 // Shows a hand's keys, and how its last strike went.
@@ -104,14 +100,11 @@ fn draw_panel(edit frame: Frame, game: Game, hand: Hand) {
 
   if game.run.feedback(hand) is some(feedback) and game.run.now() < feedback.at + feedback_ms {
     (word, style) = describe(feedback.outcome)
-    put_centered(edit frame, middle, drum_row + 12, " {word} ", tui.Style {
-      ..style,
-      reverse: true,
-    })
+    put_centered(edit frame, middle, drum_row + 12, " {word} ", Style { ..style, reverse: true })
   }
 }
 
-fn describe(outcome: Outcome) -> (Str, tui.Style) {
+fn describe(outcome: Outcome) -> (Str, Style) {
   match outcome {
     :hit(timing) => (timing.label, if timing is :perfect { palette.good } else { palette.bright })
     :stray => ("Stray", palette.bad)
@@ -119,6 +112,6 @@ fn describe(outcome: Outcome) -> (Str, tui.Style) {
   }
 }
 
-fn put_centered(edit frame: Frame, middle: Int, row: Int, text: Str, style: tui.Style) {
+fn put_centered(edit frame: Frame, middle: Int, row: Int, text: Str, style: Style) {
   frame.put(middle - tui.display_width(text) / 2, row, text, style)
 }
