@@ -228,3 +228,23 @@ test "no keys, waits or sizes make it panic" (actions: List<Action>) {
 
   _ = player.screen()
 }
+
+test "the menu's help fits the screen" {
+  var player = Player.new()
+  expect player.sees("q quit")
+}
+
+test "the next three notes are numbered on the pan" {
+  var player = Player.new()
+  player.press("tC E C G\r\r")
+  expect player.sees("╭ 1,3 ╮") and player.sees("╭─ 2 ─╮") and not player.sees("╭─ 4 ─╮")
+}
+
+test "the review of a long tune scrolls" {
+  var player = Player.new()
+  player.press("t{"C:1/2 ".repeat(60)}G#5\r{right.repeat(30)}\r")
+  player.wait(15_000)
+  expect player.sees("0 of 61 hit") and not player.sees("G#5")
+  player.press(down.repeat(20))
+  expect player.sees("G#5")
+}

@@ -53,9 +53,9 @@ fn draw_stick(edit frame: Frame, hand: Hand, stick: Stick, now: Int) {
 fn draw_next_notes(edit frame: Frame, run: Run) {
   cues = run.card.open_cues(run.now(), numbered_notes)
   for spot in Spot.all {
-    var numbers = ""
+    var numbers = List<Text>()
     for i, cue in cues {
-      if cue.spot == spot { numbers.add("{i + 1}") }
+      if cue.spot == spot { numbers.push("{i + 1}") }
     }
 
     if numbers.is_empty() { continue }
@@ -63,7 +63,8 @@ fn draw_next_notes(edit frame: Frame, run: Run) {
     (x, y) = corner(spot)
     is_first = cues[0].spot == spot
     style = if is_first { Style { ..palette.bright, reverse: true } } else { palette.bright }
-    frame.put(x + 2 - numbers.size / 2, y, " {numbers} ", style)
+    badge = " {numbers.join(",")} "
+    frame.put(x + (pad_width - badge.size) / 2, y, badge, style)
     if is_first {
       is_due = run.now() >= cues[0].at - window_ms
       frame.put(x + 1, y + 1, " {spot.label.pad_end(4)}", Style {

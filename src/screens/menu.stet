@@ -23,7 +23,7 @@ pub fn show(edit app: App) {
     })
 
     ui.label(
-      "↑↓ tune   ←→ tempo   Enter play   v view the easy way   t type a tune   q quit",
+      "↑↓ tune   ←→ tempo   Enter play   v view easy way   t type notes   q quit",
       style: palette.faint,
     )
   })
