@@ -1,7 +1,7 @@
 // Types into the built program, PROGRAM, on a terminal of its own, and checks what it draws.
-//
-// Keep this to starting, a key or two and quitting. Test whole screens with a ui.Session.
+// Whatever depends on exact timing is tested in src/view.tests instead.
 import exec
+import io
 import net
 import settings
 import tasks
@@ -25,13 +25,21 @@ fn main() {
     input_permit: exec.any_input(),
   }
 
-  // To pass arguments, write "{program} ARG" in place of `program`.
-  :started(child) = exec.start(program, options) else panic("it didn't start")
+  // About half an hour of music.
+  io.save("long.txt", "C E G# D5 Bb F#5 A C#5\n".repeat(250))
+  :started(child) = exec.start("{program} long.txt", options) else panic("it didn't start")
   terminal = Exec.stream(child, :input) else panic("it has no terminal")
   var screen = tui.Pane.new(80, 24, 0)
-  wait_for(terminal, edit screen, "Hot Cross Buns")
-  terminal.add("\x1b[D".repeat(30).bytes)
-  wait_for(terminal, edit screen, "‹  30 ›")
+  wait_for(terminal, edit screen, "long.txt")
+  terminal.add("\r".bytes)
+  wait_for(terminal, edit screen, "0 of 2000 hit")
+
+  terminal.add("w".bytes)
+  wait_for(terminal, edit screen, "┃ D#5 ┃")
+  terminal.add("l".bytes)
+  wait_for(terminal, edit screen, "┃ D4  ┃")
+  terminal.add("\x1b".bytes)
+  wait_for(terminal, edit screen, "Fastest")
   terminal.add("q".bytes)
 
   // Read to the end, since it can't end while the terminal's buffer is full.
