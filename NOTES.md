@@ -15,3 +15,21 @@
 4. A strike on the right note at the right time always counts, and no other strike does.
 5. A stick never jumps. It moves one spot at a time, and each step takes time.
 6. The review shows the hands that I really used, beside ones that really work.
+
+## Other rules
+- A step takes 150 ms, and a stick is busy for 100 ms after a strike. Sticks don't move diagonally.
+- A busy stick remembers up to seven keys, and drops any more. A strike is judged when it lands, not
+  when its key was pressed.
+- A stick that's blocked forgets its waiting keys. A step into the rim is ignored. If both sticks
+  are waiting to act at the same instant, the left goes first.
+- A hit is perfect within 90 ms. A strike that fits two notes claims the nearer, or the earlier in a
+  tie. One that claims nothing is counted as a stray, and has no other cost.
+- The sticks start on F5 and G5, four seconds before the tune.
+- The tempos that are tried are 30 to 240 beats a minute, in tens. A tune with no plan at any of them
+  is refused, and for a file the program then exits with 1.
+- The planner never moves a stick just to clear a path, so a player may do better than it does.
+- Effort is the steps taken on the way to hits, plus two for each rushed trip. A trip is rushed if it
+  takes over half the time since that hand's last note. Only a run with no misses is judged on effort.
+- A length is a whole number of twelfths of a beat, up to 64 beats.
+- The game pauses itself if the terminal is too small, or if over a second passes between frames.
+- Nothing is saved. A typed tune lasts until the program ends.
