@@ -44,6 +44,10 @@ pub table Direction | columns: Int | rows: Int {
 // Returns the spot that's one step away, or none at the rim.
 pub fn Spot.neighbor(self, direction: Direction) -> Spot? {
   claim if result is some(next) { @distance(next) == 1 }
+  claim every spot: Spot {
+    (result == spot)
+      == (spot.column - @column == direction.columns and spot.row - @row == direction.rows)
+  }
 
   column = @column + direction.columns
   row = @row + direction.rows
