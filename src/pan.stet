@@ -41,6 +41,17 @@ pub table Direction | columns: Int | rows: Int {
   right             | 1            | 0
 }
 
+// Whether `to` is the next spot in that direction, as the player sees the pan. This doesn't read
+// Direction's columns, so that a slip in them can't be on both sides of a claim.
+pub spec fn lies_toward(from: Spot, direction: Direction, to: Spot) -> Bool {
+  match direction {
+    :up => to.column == from.column and to.row == from.row - 1
+    :down => to.column == from.column and to.row == from.row + 1
+    :left => to.row == from.row and to.column == from.column - 1
+    :right => to.row == from.row and to.column == from.column + 1
+  }
+}
+
 // Returns the spot that's one step away, or none at the rim.
 pub fn Spot.neighbor(self, direction: Direction) -> Spot? {
   claim if result is some(next) { @distance(next) == 1 }
@@ -48,6 +59,8 @@ pub fn Spot.neighbor(self, direction: Direction) -> Spot? {
     (result == spot)
       == (spot.column - @column == direction.columns and spot.row - @row == direction.rows)
   }
+
+  claim every spot: Spot { (result == spot) == lies_toward(self, direction, spot) }
 
   column = @column + direction.columns
   row = @row + direction.rows

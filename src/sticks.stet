@@ -1,5 +1,5 @@
 // The two sticks, which take time to travel and can block each other. Times are in milliseconds.
-import ./pan { Direction, Spot }
+import ./pan { Direction, Spot, lies_toward }
 
 pub const step_ms = 150
 pub const rebound_ms = 100
@@ -10,6 +10,8 @@ pub table Hand | letter: Str | home: Spot {
 }
 
 pub fn Hand.other(self) -> Hand {
+  claim result != self
+
   if self is :left { :right } else { :left }
 }
 
@@ -19,6 +21,8 @@ pub data Stick { spot: Spot, from: Spot, free_at: Int = 0 }
 
 // A traveling stick occupies both ends of its step.
 pub fn Stick.occupies(self, spot: Spot, now: Int) -> Bool {
+  claim result == if now < @free_at { spot == @from or spot == @spot } else { spot == @spot }
+
   spot == @spot or (spot == @from and now < @free_at)
 }
 
@@ -28,6 +32,20 @@ pub type Sticks { pub readonly now: Int = 0, pub readonly left: Stick, pub reado
   claim if @now < @left.free_at { @left.from != @right.spot }
   claim if @now < @right.free_at { @right.from != @left.spot }
   claim if @now < @left.free_at and @now < @right.free_at { @left.from != @right.from }
+  // Time only goes forward, and no method, even one that's added later, can make a stick jump.
+  claim every method {
+    @now >= old @now
+      and is_fair_move(old @left, @left, @now)
+      and is_fair_move(old @right, @right, @now)
+  }
+
+// A stick only acts once it's free. It starts from where it was, and then either takes 150 ms to
+// reach the next spot, or 100 ms to rebound on this one.
+spec fn is_fair_move(was: Stick, stick: Stick, now: Int) -> Bool {
+  is_step = stick.spot.distance(was.spot) == 1 and stick.free_at == now + 150
+  is_rebound = stick.spot == was.spot and stick.free_at == now + 100
+  stick == was or (was.free_at <= now and stick.from == was.spot and (is_step or is_rebound))
+}
 
 pub type StepResult = moved | at_the_rim | blocked
 
@@ -39,10 +57,19 @@ pub fn Sticks.new() -> Sticks {
 }
 
 pub fn Sticks.of(self, hand: Hand) -> Stick {
+  claim match hand {
+    :left => result == @left
+    :right => result == @right
+  }
+
   if hand is :left { @left } else { @right }
 }
 
-pub fn Sticks.is_free(self, hand: Hand) -> Bool { @of(hand).free_at <= @now }
+pub fn Sticks.is_free(self, hand: Hand) -> Bool {
+  claim result == (@now >= @of(hand).free_at)
+
+  @of(hand).free_at <= @now
+}
 
 pub fn Sticks.wait_until(edit self, time: Int) {
   require time >= @now
@@ -63,6 +90,12 @@ pub fn Sticks.step(edit self, hand: Hand, direction: Direction) -> StepResult {
 
   claim @of(hand.other()) == (old self).of(hand.other()) and @now == old @now
 
+  // It goes the way that was asked, and holds the spot that it left until it arrives.
+  claim if result is :moved {
+    left_behind = (old self).of(hand).spot
+    @of(hand).from == left_behind and lies_toward(left_behind, direction, @of(hand).spot)
+  }
+
   // Only the rim and the other stick can stop it.
   claim (result is :moved)
     == ((old self).of(hand).spot.neighbor(direction) is some(next)
@@ -81,6 +114,7 @@ pub fn Sticks.strike(edit self, hand: Hand) -> Spot {
   require @is_free(hand)
   claim result == @of(hand).spot and @of(hand).free_at == @now + rebound_ms
   claim @left.spot == old @left.spot and @right.spot == old @right.spot
+  claim @of(hand.other()) == (old self).of(hand.other()) and @now == old @now
 
   spot = @of(hand).spot
   rebounding = Stick { spot, from: spot, free_at: @now + rebound_ms }

@@ -37,3 +37,15 @@ test "a stick rebounds from a strike" {
   sticks.wait_until(rebound_ms)
   expect sticks.is_free(:right)
 }
+
+test "a step goes the way that was asked, and holds both of its ends" {
+  (direction, spot) = each(
+    (Direction.up, Spot.d_sharp5),
+    (Direction.down, Spot.f4),
+    (Direction.left, Spot.a_sharp4),
+    (Direction.right, Spot.c5),
+  )
+  var sticks = Sticks.new()
+  expect sticks.step(:left, direction) == :moved
+  expect sticks.left == Stick { spot, from: :f5, free_at: 150 }
+}
