@@ -19,6 +19,9 @@ pub table Timing | label: Str {
 }
 
 pub fn Cue.timing(self, strike: Strike) -> Timing {
+  claim (result is :early) == (@at - strike.at > 90)
+  claim (result is :late) == (strike.at - @at > 90)
+
   if strike.at < @at - perfect_ms {
     :early
   } else if strike.at > @at + perfect_ms {
@@ -34,9 +37,12 @@ pub spec fn in_order(cues: [Cue]) -> Bool {
   }
 }
 
-spec fn fits(strike: Strike, cue: Cue) -> Bool {
-  strike.spot == cue.spot and cue.at - window_ms <= strike.at <= cue.at + window_ms
+// The window is written out, so that the claims don't take their limit from the code.
+pub spec fn fits(strike: Strike, cue: Cue) -> Bool {
+  strike.spot == cue.spot and ms_off(strike, cue) <= 220
 }
+
+spec fn ms_off(strike: Strike, cue: Cue) -> Int { max(strike.at - cue.at, cue.at - strike.at) }
 
 // `hits` has a place for each cue. A stray is a strike that claimed nothing.
 pub type Scorecard {
@@ -50,10 +56,19 @@ pub type Scorecard {
   claim every i in 0..@cues.size {
     if @hits[i] is some(hit) { fits(hit, @cues[i]) }
   }
+  // No method, even one that's added later, can take a hit back or give its note to another strike.
+  claim every method {
+    @cues == old @cues and every i in 0..@cues.size {
+      if (old @hits)[i] is not none { @hits[i] == (old @hits)[i] }
+    }
+  }
+
+// Every strike that has landed is either one hit or one stray.
+pub spec fn Scorecard.strikes(self) -> Int { @hits.count(hit => hit is not none) + @strays }
 
 pub fn Scorecard.new(take cues: List<Cue>) -> Scorecard {
   require every i in 1..cues.size { cues[i - 1].at <= cues[i].at }
-  claim result.cues == cues and result.hits.all(hit => hit is none)
+  claim result.cues == cues and result.hits.all(hit => hit is none) and result.strays == 0
 
   Scorecard { hits: List<Strike?>.filled(cues.size, none), cues }
 }
@@ -78,9 +93,26 @@ pub fn Scorecard.record(edit self, strike: Strike) -> Size? {
     every i in 0..@cues.size { @hits[i] is not none or not fits(strike, @cues[i]) }
   }
 
+  // Of the notes that it fits, it claims the nearest, or the earlier in a tie.
+  claim if result is some(claimed) {
+    every i in 0..@cues.size {
+      if (old @hits)[i] is none and fits(strike, @cues[i]) {
+        is_preferred(strike, @cues, claimed, i)
+      }
+    }
+  }
+
+  claim @strays == old @strays + if result is none { 1 } else { 0 }
+  claim @strikes() == (old self).strikes() + 1
+
   claimed = @nearest_open(strike)
   if claimed is some(i) { @hits[i] = strike } else { @strays += 1 }
   claimed
+}
+
+spec fn is_preferred(strike: Strike, cues: [Cue], chosen: Int, rival: Int) -> Bool {
+  (off, rival_off) = (ms_off(strike, cues[chosen]), ms_off(strike, cues[rival]))
+  off < rival_off or (off == rival_off and chosen <= rival)
 }
 
 // Choosing the nearest keeps one miss in a row of repeated notes from making all the others late.

@@ -33,3 +33,34 @@ test "a hit is perfect within 90 ms" {
   expect [909, 910, 1090, 1091].map(at => cue.timing(strike_at(:c4, at)))
     == [:early, :perfect, :perfect, :late]
 }
+
+test "the open notes leave out those that are hit, and those that it's too late for" {
+  cues: List<Cue> = [1000, 1200, 1400, 1600].map(at => Cue { spot: :c4, at })
+  var card = Scorecard.new(cues)
+  expect card.open_cues(1220, 3) == cues[..3] and card.open_cues(1221, 3) == cues[1..]
+  _ = card.record(strike_at(:c4, 1200))
+  expect card.open_cues(1200, 3) == [cues[0], cues[2], cues[3]]
+  expect card.open_cues(1820, 3) == [cues[3]] and card.open_cues(1821, 3).is_empty()
+}
+
+test "the open notes are the first that a strike could still claim" (
+  notes: List<(u8, Bool)>,
+  hundredths: u8,
+  limit: u8,
+) {
+  var cues = List<Cue>(), at = 0
+  for (gap, _) in notes {
+    at += Int(gap) + 1
+    cues.push(Cue { spot: :c4, at })
+  }
+
+  now = Int(hundredths) * 10
+  var card = Scorecard.new(cues), open = List<Cue>()
+  for i, cue in cues {
+    (_, is_hit) = notes[i]
+    if is_hit { _ = card.record(strike_at(:c4, cue.at)) }
+    if not is_hit and now <= cue.at + 220 { open.push(cue) }
+  }
+
+  expect card.open_cues(now, limit) == open.first_items(limit)
+}
