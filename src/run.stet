@@ -1,6 +1,6 @@
 // One run through a tune: key presses go in, and move the sticks and mark the scorecard. The
 // player's keys and the game's own plans are both played here. Times are in milliseconds.
-import ./pan { Direction }
+import ./pan { Direction, Spot }
 import ./scorecard { Cue, Scorecard, Strike, Timing }
 import ./sticks { Hand, Sticks }
 
@@ -26,6 +26,36 @@ type HandState {
 }
 
 pub type Run { pub readonly sticks: Sticks, pub readonly card: Scorecard, hands: [HandState; 2] }
+  // No hit is credited before its time has come, or to a stick that couldn't have got from there to
+  // where it is now.
+  claim every i in 0..@card.hits.size {
+    if @card.hits[i] is some(hit) {
+      stick = @sticks.of(hit.hand)
+      hit.at <= @sticks.now and can_reach(hit, stick.spot, stick.free_at)
+    }
+  }
+  // A hand never has two hits that one stick couldn't have played. So two notes can't share a
+  // strike.
+  claim every j in 0..@card.hits.size {
+    every i in 0..j {
+      if @card.hits[i] is some(a) and @card.hits[j] is some(b) and a.hand == b.hand {
+        can_reach(a, b.spot, b.at) or can_reach(b, a.spot, a.at)
+      }
+    }
+  }
+
+// Whether the stick that made a strike has time to rebound, and then travel to `spot`.
+spec fn can_reach(strike: Strike, spot: Spot, by_time: Int) -> Bool {
+  strike.at + 100 + 150 * strike.spot.distance(spot) <= by_time
+}
+
+// What's scored is the latest strike of a real stick, with that stick's hand, spot and time.
+spec fn was_just_made(stroke: Strike) -> Bool {
+  last Sticks.strike(pair, hand) returned spot
+    and stroke.hand == hand
+    and stroke.spot == spot
+    and stroke.at == pair.now
+}
 
 pub fn Run.new(take cues: List<Cue>) -> Run {
   claim result.card.cues == cues and result.card.hits.all(hit => hit is none)
@@ -45,6 +75,7 @@ pub fn Run.feedback(self, hand: Hand) -> Feedback? { @hands[Int(hand)].feedback 
 // The command is carried out now if the stick is free, and otherwise as soon as it is.
 pub fn Run.press(edit self, hand: Hand, command: Command) {
   claim @card.cues == old @card.cues
+  claim before Scorecard.record(_, stroke) { was_just_made(stroke) }
 
   edit waiting = @hands[Int(hand)].waiting
   if waiting.size < max_waiting { waiting.push_back(command) }
@@ -55,6 +86,7 @@ pub fn Run.press(edit self, hand: Hand, command: Command) {
 pub fn Run.advance_to(edit self, time: Int) {
   require time >= @now()
   claim @card.cues == old @card.cues
+  claim before Scorecard.record(_, stroke) { was_just_made(stroke) }
 
   while @next_to_act() is some((hand, at)) and at <= time {
     @sticks.wait_until(at)
