@@ -1,3 +1,5 @@
+import sim
+import ./model { Model }
 import ./pan { Spot }
 
 fn run_of(notes: [(Spot, Int)]) -> Run { Run.new(notes.map(((spot, at)) => Cue { spot, at })) }
@@ -29,6 +31,27 @@ test "a step into the rim costs nothing" {
   run.press_all(:left, [:step(:down), :step(:down), :strike])
   run.advance_to(150)
   expect run.card.hits == [Strike { hand: :left, spot: :f4, at: 150, steps: 1 }]
+}
+
+test "if both sticks are waiting to set off for one spot, the left gets it" {
+  (first, second) = each((Hand.left, Hand.right), (Hand.right, Hand.left))
+  var run = run_of([(:c4, 5000)])
+  run.press(first, :strike)
+  run.press(second, :strike)
+  for hand in [first, second] {
+    run.press(hand, :step(if hand is :left { :right } else { :left }))
+  }
+
+  run.advance_to(1000)
+  expect run.sticks.left.spot == :c5 and run.sticks.right.spot == :g5
+  expect run.feedback(:right) == Feedback { outcome: :blocked, at: 100 }
+}
+
+test "the steps before a stray count toward the next hit, and those before a hit don't" {
+  var run = run_of([(:c_sharp5, 400), (:c_sharp4, 650)])
+  run.press_all(:left, [:step(:up), :strike, :step(:up), :strike, :step(:up), :strike])
+  run.advance_to(1000)
+  expect run.card.strays == 1 and run.card.hits.map(hit => hit?.steps else -1) == [2, 1]
 }
 
 test "a key that's held down doesn't pile up" {
@@ -84,5 +107,31 @@ test "both hands at once: no jumps, no shared spots and no free hits" (
     }
 
     expect run.card.hit_count() + run.card.strays <= strikes
+  }
+}
+
+// Most gaps are multiples of 50 ms, so that the sticks often come free at the same instant. Those
+// of 0 fill up the waiting keys.
+const gaps = [0, 0, 0, 0, 1, 49, 50, 50, 100, 100, 150, 300]
+
+fn any_command() -> Command {
+  if Sim.below(3) == 0 { :strike } else { :step(sim.one_of(Direction.all)) }
+}
+
+test "both hands at once: a run agrees with a plain model of the rules" (length: u8) {
+  var run = crowded_run(), model = Model.new(run.card.cues)
+  for _ in 0..40 + length % 40 {
+    (gap, hand, command) = (sim.one_of(gaps), sim.one_of(Hand.all), any_command())
+    run.advance_to(run.now() + gap)
+    model.wait(gap)
+    run.press(hand, command)
+    model.press(hand, command)
+
+    expect run.card.hits == model.hits and run.card.strays == model.strays
+    for side in Hand.all {
+      expected = model.hands[Int(side)]
+      expect run.sticks.of(side).spot == expected.spot and run.feedback(side) == expected.feedback
+      expect run.sticks.is_free(side) == (expected.busy_ms == 0)
+    }
   }
 }
