@@ -1,7 +1,7 @@
 // One run through a tune: key presses go in, and move the sticks and mark the scorecard. The
 // player's keys and the game's own plans are both played here. Times are in milliseconds.
-import ./pan { Direction, Spot }
-import ./scorecard { Cue, Scorecard, Strike, Timing }
+import ./pan { Direction, Spot, lies_toward }
+import ./scorecard { Cue, Scorecard, Strike, Timing, fits }
 import ./sticks { Hand, Sticks }
 
 // A busy stick remembers enough keys to cross the pan and strike. Any more are dropped, or a key
@@ -57,8 +57,23 @@ spec fn was_just_made(stroke: Strike) -> Bool {
     and stroke.at == pair.now
 }
 
+// The strikes that have landed, and those that are still waiting to. Only a strike key adds one.
+pub spec fn Run.strikes(self) -> Int {
+  @card.strikes() + @hands[0].waiting_strikes() + @hands[1].waiting_strikes()
+}
+
+spec fn HandState.waiting_strikes(self) -> Int { @waiting.count(command => command is :strike) }
+
+// A key only waits while its stick is busy.
+pub spec fn Run.is_caught_up(self) -> Bool {
+  every hand: Hand {
+    @hands[Int(hand)].waiting.is_empty() or not @sticks.is_free(hand)
+  }
+}
+
 pub fn Run.new(take cues: List<Cue>) -> Run {
   claim result.card.cues == cues and result.card.hits.all(hit => hit is none)
+  claim result.strikes() == 0 and result.now() == 0
 
   Run { sticks: Sticks.new(), card: Scorecard.new(cues), hands: [HandState {}, HandState {}] }
 }
@@ -74,12 +89,55 @@ pub fn Run.feedback(self, hand: Hand) -> Feedback? { @hands[Int(hand)].feedback 
 
 // The command is carried out now if the stick is free, and otherwise as soon as it is.
 pub fn Run.press(edit self, hand: Hand, command: Command) {
+  proved require @is_caught_up()  // Otherwise this key could pass one that's waiting.
   claim @card.cues == old @card.cues
   claim before Scorecard.record(_, stroke) { was_just_made(stroke) }
+  claim @now() == (old self).now() and @is_caught_up()
 
+  // One key makes one strike at most, now or later, and a step's key makes none.
+  claim @strikes() <= (old self).strikes() + if command is :strike { 1 } else { 0 }
+
+  // A free stick obeys at once, and no key moves the other stick.
+  claim if (old @sticks).is_free(hand) {
+    match command {
+      :step(direction) => has_stepped(old @sticks, @sticks, hand, direction)
+      :strike => has_struck(old self, self, hand)
+    }
+  }
+
+  claim @sticks.of(hand.other()) == (old @sticks).of(hand.other())
+
+  if @sticks.is_free(hand) { return @carry_out(hand, command) }
   edit waiting = @hands[Int(hand)].waiting
   if waiting.size < max_waiting { waiting.push_back(command) }
-  @advance_to(@now())
+}
+
+// The stick has set off for the next spot that way, if there's one that the other stick isn't on.
+spec fn has_stepped(was: Sticks, sticks: Sticks, hand: Hand, direction: Direction) -> Bool {
+  every spot: Spot {
+    is_next = lies_toward(was.of(hand).spot, direction, spot)
+    if is_next and not was.of(hand.other()).occupies(spot, was.now) { sticks.of(hand).spot == spot }
+  }
+}
+
+// One strike has landed where the stick was. It's a stray just if no open note was due there.
+spec fn has_struck(was: Run, run: Run, hand: Hand) -> Bool {
+  stroke = Strike {
+    hand,
+    spot: was.sticks.of(hand).spot,
+    at: was.sticks.now,
+    steps: was.hands[Int(hand)].steps_since_hit,
+  }
+
+  has_note = any i in 0..was.card.cues.size {
+    was.card.hits[i] is none and fits(stroke, was.card.cues[i])
+  }
+
+  run.card.strikes() == was.card.strikes() + 1
+    and run.card.strays == was.card.strays + (if has_note { 0 } else { 1 })
+    and every i in 0..was.card.hits.size {
+      run.card.hits[i] == was.card.hits[i] or run.card.hits[i] == stroke
+    }
 }
 
 // Each waiting command is carried out at its own time, so the frame rate makes no difference.
@@ -87,14 +145,12 @@ pub fn Run.advance_to(edit self, time: Int) {
   require time >= @now()
   claim @card.cues == old @card.cues
   claim before Scorecard.record(_, stroke) { was_just_made(stroke) }
+  claim @now() == time and @is_caught_up() and @strikes() <= (old self).strikes()
 
   while @next_to_act() is some((hand, at)) and at <= time {
     @sticks.wait_until(at)
     command = @hands[Int(hand)].waiting.pop_front() else panic("the hand has a command waiting")
-    match command {
-      :step(direction) => @step(hand, direction)
-      :strike => @strike(hand)
-    }
+    @carry_out(hand, command)
   }
 
   @sticks.wait_until(time)
@@ -110,6 +166,13 @@ fn Run.next_to_act(self) -> (Hand, Int)? {
   }
 
   next
+}
+
+fn Run.carry_out(edit self, hand: Hand, command: Command) {
+  match command {
+    :step(direction) => @step(hand, direction)
+    :strike => @strike(hand)
+  }
 }
 
 fn Run.step(edit self, hand: Hand, direction: Direction) {
