@@ -23,7 +23,18 @@ pub fn Game.new(take chosen: Offer, performer: Performer, clock: Int) -> Game {
   Game { performer, run: Run.new(chosen.cues), offer: chosen, last_clock: clock }
 }
 
+// What the run's time will be at this reading of the clock, if it isn't paused.
+spec fn Game.time_at(self, clock: Int) -> Int { @run.now() + clock - @last_clock }
+
 pub fn Game.tick(edit self, clock: Int) {
+  // The run keeps the clock's time, except that it stands still in a pause or after a long gap.
+  claim @is_paused == (old @is_paused or clock - old @last_clock > 1000)
+  claim if @is_paused { @run == old @run } else { @run.now() == (old self).time_at(clock) }
+  claim @last_clock == clock and @performer == old @performer
+
+  // Time alone never makes a strike for the player.
+  claim if @performer is :player { @run.strikes() <= (old @run).strikes() }
+
   elapsed = clock - replace(edit @last_clock, clock)
   if elapsed > longest_frame_ms { @is_paused = true }
   if @is_paused { return }
@@ -35,6 +46,24 @@ pub fn Game.tick(edit self, clock: Int) {
 }
 
 pub fn Game.press(edit self, hand: Hand, command: Command, clock: Int) {
+  // The player's key reaches its stick once, at the time that it was pressed and not the last
+  // frame's.
+  claim if old @performer is :player {
+    Run.press.calls.size == if @is_paused { 0 } else { 1 }
+  }
+
+  claim before Run.press(pressed, to_hand, given) {
+    if old @performer is :player {
+      to_hand == hand and given == command and pressed.now() == (old self).time_at(clock)
+    }
+  }
+
+  claim @is_paused == (old @is_paused or clock - old @last_clock > 1000)
+  claim if @is_paused { @run == old @run }
+  claim if old @performer is :player {
+    @run.strikes() <= (old @run).strikes() + if command is :strike { 1 } else { 0 }
+  }
+
   @tick(clock)
   if @performer is :player and not @is_paused { @run.press(hand, command) }
 }
