@@ -33,7 +33,16 @@ pub fn Offer.at_tempo(tune: Tune, tempo: Tempo) -> Offer? {
 }
 
 // How the run goes for someone who follows the plan.
-pub fn Offer.planned_card(self) -> Scorecard { rehearse(@cues, @plan) }
+pub fn Offer.planned_card(self) -> Scorecard {
+  // This says in its own words what `is_workable` has to check, so that the check can't be
+  // loosened.
+  claim result.cues == @cues and result.strays == 0
+  claim every i in 0..@cues.size {
+    result.hits[i] is some(hit) and hit.spot == @cues[i].spot and hit.at == @cues[i].at
+  }
+
+  rehearse(@cues, @plan)
+}
 
 // Returns the offers from slowest to fastest.
 pub fn offers_for(tune: Tune) -> List<Offer> {
@@ -46,6 +55,10 @@ pub fn offers_for(tune: Tune) -> List<Offer> {
 }
 
 fn cues_for(tune: Tune, tempo: Tempo) -> List<Cue> {
+  // The plan is for the whole tune, with no note dropped or changed.
+  claim result.size == tune.notes.size
+  claim every i in 0..result.size { result[i].spot == tune.notes[i].spot }
+
   tune.notes.map(note => Cue {
     spot: note.spot,
     at: lead_in_ms + note.tick * 60_000 / (tempo * ticks_per_beat),

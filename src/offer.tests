@@ -1,3 +1,7 @@
+import sim
+import ./model { Model }
+import ./pan { Spot }
+
 fn tempos_for(notes: Str) -> List<Int> {
   offers_for(tune.parse(notes)).map(offer => Int(offer.tempo))
 }
@@ -30,4 +34,30 @@ test "the check refuses a plan that misses, is late, strays or runs into the oth
   commands: List<run.Command> = [:step(:up), :step(:right), :step(:right)]
   in_the_way = commands.map(command => Press { at: 1, hand: :left, command })
   expect not is_workable(cues, in_the_way + [Press { ..up, at: 2000 }, strike])
+}
+
+// Half of the notes are near where the sticks start, so that they get in each other's way.
+fn any_tune(size: Int) -> Tune {
+  crowded: List<Spot> = [:f5, :c5, :g5, :d_sharp5, :g_sharp5, :d5]
+  var text = ""
+  for _ in 0..size {
+    spot = if Sim.below(2) == 0 { sim.one_of(crowded) } else { sim.one_of(Spot.all) }
+    text.add("{spot.label}:{sim.one_of([1, 2, 3, 4, 6, 9, 12])}/12 ")
+  }
+
+  tune.parse(text)
+}
+
+test "the plan for a tune's fastest tempo hits every note in the plain model too" (size: u8) {
+  offers = offers_for(any_tune(1 + size % 10))
+  fastest = offers.last() else return
+  var model = Model.new(fastest.cues)
+  for press in fastest.plan {
+    model.wait(press.at - model.now)
+    expect model.now == press.at
+    model.press(press.hand, press.command)
+  }
+
+  expect model.hits.map(hit => hit?.at else -1) == fastest.cues.map(cue => cue.at)
+  expect model.strays == 0
 }
