@@ -3,11 +3,25 @@ import ./comparison { Comparison, Way }
 import ./game { Game }
 import ./offer { Offer }
 import ./piece { Piece }
+import ./scorecard { Scorecard }
 import ./songs { Song }
 
 pub data Review { offer: Offer, comparison: Comparison, strays: Int }
 
+spec fn has_hands_of(way: Way, card: Scorecard) -> Bool {
+  way.trips.size == card.hits.size
+    and every i in 0..card.hits.size { way.trips[i]?.hand == card.hits[i]?.hand }
+}
+
 pub fn Review.of(finished: Game) -> Review {
+  claim result.offer == finished.offer and result.strays == finished.run.card.strays
+
+  // The player's side has the hands of the run that was played. The easy side has those of the
+  // plan for the same notes, and has no misses.
+  claim has_hands_of(result.comparison.played, finished.run.card)
+  claim has_hands_of(result.comparison.easy, finished.offer.planned_card())
+  claim every trip in result.comparison.easy.trips { trip is not none }
+
   card = finished.run.card
   Review {
     offer: copy finished.offer,

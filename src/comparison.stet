@@ -9,10 +9,19 @@ pub data Trip { hand: Hand, steps: Int, is_rushed: Bool }
 // One way through a tune. `trips` has a place for each note, which is none for a miss.
 pub data Way { trips: List<Trip?> = [], effort: Effort = Effort {}, perfects: Int = 0 }
 
+spec fn is_perfect(card: Scorecard, note: Int) -> Bool {
+  card.hits.get(note) is some(some(hit)) and -90 <= hit.at - card.cues[note].at <= 90
+}
+
 pub fn Way.of(card: Scorecard) -> Way {
   // Each note is shown with the hand that claimed it, and a miss as a miss.
   claim result.trips.size == card.hits.size
   claim every i in 0..card.hits.size { result.trips[i]?.hand == card.hits[i]?.hand }
+  claim every i in 0..card.hits.size { result.trips[i]?.steps == card.hits[i]?.steps }
+
+  // The totals are those of the hits on the card.
+  claim result.effort.steps == card.hits.sum(hit => hit?.steps else 0)
+  claim result.perfects == range_list(0, card.hits.size).count(i => is_perfect(card, i))
 
   var way = Way {}, last_note_at = [0, 0]
   for i, cue in card.cues {

@@ -31,3 +31,20 @@ expect against_easy([(:left, 2), (:right, 1), (:right, 2)]).verdict() == :easier
 expect against_easy([(:right, 2), (:left, 2), (:left, 2)]).verdict() == :as_easy
 expect against_easy([(:left, 4), (:right, 2), (:left, 2)]).verdict() == :wandering
 expect against_easy([(:left, 1), (:left, 1), (:left, 4)]).verdict() == :harder
+
+test "only a hit within 90 ms counts as perfect" {
+  (off, perfects) = each((-91, 0), (-90, 1), (90, 1), (91, 0))
+  var card = Scorecard.new([Cue { spot: :c4, at: 4000 }])
+  _ = card.record(Strike { hand: :left, spot: :c4, at: 4000 + off, steps: 0 })
+  expect Way.of(card).hit_count() == 1 and Way.of(card).perfects == perfects
+}
+
+test "each trip is marked as rushed or not, and a miss doesn't use a hand's time" {
+  trips = way([(:left, 1), (:left, 4), none, (:left, 6), (:right, 4)]).trips
+  expect trips.map(trip => trip?.is_rushed else false) == [false, true, false, false, false]
+}
+
+test "a rushed trip costs as much as two steps" {
+  rushed = way([(:left, 0), (:left, 4)])
+  expect Comparison { played: rushed, easy: way([(:left, 3), (:left, 3)]) }.verdict() == :as_easy
+}

@@ -149,6 +149,20 @@ test "the review shows both hands for each note, and offers a retry" {
   expect player.sees("0 of 17 hit") and player.run().now() == 0
 }
 
+test "the review totals the player's hits, steps and strays" {
+  var player = Player.new()
+  player.press("tD#5 G5 F5\r{left.repeat(30)}\r")  // The notes are due at 4, 6 and 8 seconds.
+  player.press("hfwad")
+  player.wait(3850)
+  player.press("f")
+  player.wait(2150)
+  player.press("hh")
+  player.wait(3500)
+  expect player.sees("You   2 of 3 hit, 1 perfect, 3 steps, 0 rushed, 3 strays")
+  expect player.sees("Easy  3 of 3 hit, 3 perfect, 2 steps, 0 rushed")
+  expect player.sees("You   L3   R0   miss") and player.sees("Some notes got away")
+}
+
 test "a typed tune joins the menu, and can be played" {
   var player = Player.new()
   player.press("tC E G C5:2\r")
