@@ -81,6 +81,20 @@ test "the stage tells of hits, strays and blocks" {
   expect player.sees("Fastest")
 }
 
+test "a strike's timing is shown on its own hand's side, for a moment" {
+  (at, word) = each((3850, "Early"), (4000, "Perfect"), (4150, "Late"))
+  var player = Player.new()
+  player.press("tF5\r{left.repeat(30)}\r")
+  expect player.sees("Your tune 1  30 beats a minute")
+  player.wait(at)
+  player.press("fh")
+  expect player.screen()
+    .lines()
+    .any(line => line.words().first() == word and line.contains("Stray"))
+  player.wait(750)
+  expect not player.sees(word) and not player.sees("Stray")
+}
+
 test "nothing moves during a pause" {
   var player = on_stage()
   player.wait(500)
