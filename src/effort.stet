@@ -18,3 +18,6 @@ pub fn Effort.with_trip(self, steps: Int, ms_since_last_note: Int) -> Effort {
 }
 
 pub fn Effort.total(self) -> Int { @steps + @rushes * rush_penalty }
+
+// Two steps take 300 ms, which is exactly half of 600.
+expect is_rushed(2, 599) and not is_rushed(2, 600)

@@ -26,6 +26,11 @@ test "a hand is kept for a later note, though it's the nearer one now" {
   expect hands_for(evenly([:g4, :d4, :g4, :d4], 200)) == "L3 R1 L0 R0"
 }
 
+test "of two hands that are as near, it takes the one that needn't rush" {
+  // Both are two steps from E4, but the left has only just played B4.
+  expect hands_for(evenly([:d4, :d4, :b4, :e4], 400)) == "R1 R0 L5 R2"
+}
+
 test "a stick goes around the other, if there's time" {
   expect hands_for(evenly([:a_sharp4], 0)) == "L1"
   draft = Draft { rests: [Rest { spot: :f5 }, Rest { spot: :c5 }] }

@@ -56,6 +56,14 @@ test "the menu's tempo stays among those on offer" {
   expect player.sees("‹  30 ›")
 }
 
+test "the menu shows the fastest tempo, and the chosen one is played" {
+  var player = Player.new()
+  player.press("tF#4 D4 F4\r")
+  expect player.screen().lines().any(line => line.contains("‹  50 ›") and line.contains("140"))
+  player.press(right + each("\r", "v"))
+  expect player.sees("Your tune 1  60 beats a minute")
+}
+
 test "each hand has its own keys, in either case" {
   (keys, left_spot, right_spot) = each(
     ("wi", Spot.d_sharp5, Spot.d5),
@@ -175,6 +183,15 @@ test "the review totals the player's hits, steps and strays" {
   expect player.sees("You   2 of 3 hit, 1 perfect, 3 steps, 0 rushed, 3 strays")
   expect player.sees("Easy  3 of 3 hit, 3 perfect, 2 steps, 0 rushed")
   expect player.sees("You   L3   R0   miss") and player.sees("Some notes got away")
+}
+
+test "each note in the review has its own hands and rushes, past the first line too" {
+  var player = Player.new()
+  player.press("t{"F5 ".repeat(13)}F#4 D4 F4\r{right.repeat(30)}")
+  player.play_the_plan()
+  expect player.sees("Note  F#4  D4   F4")
+  expect player.sees("You   R4   L3!  R5!") and player.sees("Easy  R4   L3!  R5!")
+  expect player.sees("12 steps, 2 rushed")
 }
 
 test "a typed tune joins the menu, and can be played" {
