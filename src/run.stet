@@ -2,7 +2,7 @@
 // player's keys and the game's own plans are both played here. Times are in milliseconds.
 import ./pan { Direction, Spot, lies_toward }
 import ./scorecard { Cue, Scorecard, Strike, Timing, fits }
-import ./sticks { Hand, Sticks }
+import ./sticks { Hand, Stick, Sticks }
 
 // A busy stick remembers enough keys to cross the pan and strike. Any more are dropped, or a key
 // that was held down would keep the stick busy long after it was let go.
@@ -43,6 +43,16 @@ pub type Run { pub readonly sticks: Sticks, pub readonly card: Scorecard, hands:
       }
     }
   }
+  // However a run is played, time goes forward, and each stick pays for all the ground it covers.
+  claim every method {
+    @sticks.now >= old @sticks.now
+      and had_time((old @sticks).left, @sticks.left)
+      and had_time((old @sticks).right, @sticks.right)
+  }
+
+spec fn had_time(was: Stick, stick: Stick) -> Bool {
+  was.free_at + 150 * was.spot.distance(stick.spot) <= stick.free_at
+}
 
 // Whether the stick that made a strike has time to rebound, and then travel to `spot`.
 spec fn can_reach(strike: Strike, spot: Spot, by_time: Int) -> Bool {
@@ -148,6 +158,9 @@ pub fn Run.advance_to(edit self, time: Int) {
   claim @now() == time and @is_caught_up() and @strikes() <= (old self).strikes()
 
   while @next_to_act() is some((hand, at)) and at <= time {
+    // The proof goes through without this, but only after a long search.
+    invariant @strikes() <= (old self).strikes()
+
     @sticks.wait_until(at)
     command = @hands[Int(hand)].waiting.pop_front() else panic("the hand has a command waiting")
     @carry_out(hand, command)
@@ -169,6 +182,8 @@ fn Run.next_to_act(self) -> (Hand, Int)? {
 }
 
 fn Run.carry_out(edit self, hand: Hand, command: Command) {
+  claim @strikes() <= (old self).strikes() + if command is :strike { 1 } else { 0 }
+
   match command {
     :step(direction) => @step(hand, direction)
     :strike => @strike(hand)
