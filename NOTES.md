@@ -28,8 +28,9 @@
 - The tempos that are tried are 30 to 240 beats a minute, in tens. A tune with no plan at any of them
   is refused, and for a file the program then exits with 1.
 - The planner never moves a stick just to clear a path, so a player may do better than it does.
-- Effort is the steps taken on the way to hits, plus two for each rushed trip. A trip is rushed if it
-  takes over half the time since that hand's last note. Only a run with no misses is judged on effort.
+- Effort is the steps taken on the way to hits, even those before a stray, plus two for each rushed
+  trip. A trip is rushed if it takes over half the time since that hand's last note. Only a run with
+  no misses is judged on effort.
 - A length is a whole number of twelfths of a beat, up to 64 beats.
 - The game pauses itself if the terminal is too small, or if over a second passes between frames.
 - Nothing is saved. A typed tune lasts until the program ends.

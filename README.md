@@ -32,19 +32,45 @@ from C4 to G#5. `-` is a rest. Each lasts a beat, unless it ends in a length suc
 `:1.5`. Commas and bar lines count as spaces.
 
 ## How sure it is
-Proved:
-- The two sticks never occupy the same spot, counting both ends of a step that's under way.
-- A step goes to the next spot and takes its full time, and only the rim or the other stick stops it.
-- A strike that lands claims at most one note, and never one that's already claimed. It claims one
-  exactly when an unclaimed note on its spot is due within 220 ms. Turning keys into steps and
-  strikes is only tested.
-- The notes in a run are the ones that its tempo's plan was checked against.
-- The record that the review is drawn from gives each note the hand that claimed it.
+### Proved
+The sticks:
+- They never occupy the same spot, counting both ends of a step that's under way.
+- A step starts where the stick was, goes to the next spot in the direction asked for, and takes
+  150 ms. Only the rim or the other stick stops it. A stick never jumps, or acts while it's busy.
 
-Checked at run time, for every tempo before it's offered: the game plays its plan through under the
-same rules as yours, and every note is hit at exactly its time. It's proved that this check can't be
-skipped.
+Keys and strikes:
+- A key that's pressed for a stick reaches it once, timed by the clock and not by the last frame. A
+  free stick obeys at once. In a pause, keys and time change nothing.
+- A strike key makes at most one strike, now or later. A step's key makes none, and nor does waiting.
+- What's scored is the hand, spot and time of the stick that struck.
+- A strike that lands claims one note if an unclaimed note on its spot is due within 220 ms, and is
+  one stray otherwise. It claims the nearest, or the earlier in a tie. A hit is never taken back, and
+  no note is claimed twice.
 
-Only tested: that plans are found and are easy (for short, slow tunes, against every choice of
-hands), reading note lists, timing notes from the tempo, the review's totals, pausing and the
-screens. The tests play each built-in tune by its keys at its fastest tempo.
+Tempos and the review:
+- A tempo's notes are those of the tune that was read, in order, and a run's notes are the ones that
+  its tempo's plan was checked against.
+- The record that the review is drawn from gives each note the hand that claimed it, and has the
+  run's own numbers of strays, steps and perfect hits. Beside those are the hands of the tempo's
+  plan, which miss no note.
+
+The proofs are about calls that return, so they don't rule out a panic.
+
+### Checked at run time
+Before a tempo is offered, the game plays its plan through under the same rules as yours, and every
+note has to be hit at exactly its time, with no strays. It's proved that this check can't be skipped,
+and that a plan which passes does just that. If the planner ever proposed one that didn't, the
+program would panic.
+
+### Only tested
+- Keys that wait for a busy stick: that they're carried out in turn and on time, which are dropped,
+  and that the left hand wins a tie. So is the count of steps that each hit is given. Generated keys
+  for both hands are compared with a plain model of the rules, in src/model.tests.
+- Which key on the keyboard is which command, and when the game is paused by Space or a small
+  terminal.
+- That plans are found and are easy. For short, slow tunes they're compared with every choice of
+  hands. The plans for generated tunes are played in the plain model, and each built-in tune is
+  played by its keys at its fastest tempo.
+- Reading note lists, and timing notes from the tempo.
+- The review's rushed trips, its verdict, and its count of hands that agree.
+- All that's drawn: the sticks, the numbers on the pan, the lane, the menu and the review.

@@ -20,6 +20,7 @@ pub fn Review.of(finished: Game) -> Review {
   // plan for the same notes, and has no misses.
   claim has_hands_of(result.comparison.played, finished.run.card)
   claim has_hands_of(result.comparison.easy, finished.offer.planned_card())
+  claim result.comparison.played == Way.of(finished.run.card)
   claim every trip in result.comparison.easy.trips { trip is not none }
 
   card = finished.run.card
