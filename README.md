@@ -38,7 +38,7 @@ The sticks:
 - A step starts where the stick was, goes to the next spot in the direction asked for, and takes
   150 ms. Only the rim or the other stick stops it. A stick never jumps, or acts while it's busy.
 
-Keys and strikes:
+Keys and strikes, from the point where the screen has passed a key to the game:
 - A key that's pressed for a stick reaches it once, timed by the clock and not by the last frame. A
   free stick obeys at once. In a pause, keys and time change nothing.
 - A strike key makes at most one strike, now or later. A step's key makes none, and nor does waiting.
@@ -66,7 +66,7 @@ program would panic.
 - Keys that wait for a busy stick: that they're carried out in turn and on time, which are dropped,
   and that the left hand wins a tie. So is the count of steps that each hit is given. Generated keys
   for both hands are compared with a plain model of the rules, in src/model.tests.
-- Which key on the keyboard is which command, and when the game is paused by Space or a small
+- That the screen passes on each key once, as the right command, and pauses for Space or a small
   terminal.
 - That plans are found and are easy. For short, slow tunes they're compared with every choice of
   hands. The plans for generated tunes are played in the plain model, and each built-in tune is
