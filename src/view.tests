@@ -194,6 +194,17 @@ test "each note in the review has its own hands and rushes, past the first line 
   expect player.sees("12 steps, 2 rushed")
 }
 
+test "a detour isn't blamed on a hand that was as near as the other" {
+  var player = Player.new()
+  player.press("tC5\r\r")  // C5 lies between the sticks, and the easy way uses the left.
+  player.press("ijk")
+  player.wait(4000)
+  player.press("h")
+  player.wait(1500)
+  expect player.sees("You   R3") and player.sees("Easy  L1")
+  expect player.sees("Every note") and not player.sees("easier choice of hands")
+}
+
 test "a typed tune joins the menu, and can be played" {
   var player = Player.new()
   player.press("tC E G C5:2\r")
