@@ -1,3 +1,4 @@
+import ./pan { Spot }
 import ./scorecard { Cue, Strike }
 
 // Plays notes that are a second apart, each with a hand and a number of steps, or not at all.
@@ -47,4 +48,28 @@ test "each trip is marked as rushed or not, and a miss doesn't use a hand's time
 test "a rushed trip costs as much as two steps" {
   rushed = way([(:left, 0), (:left, 4)])
   expect Comparison { played: rushed, easy: way([(:left, 3), (:left, 3)]) }.verdict() == :as_easy
+}
+
+// Plays notes that are a second apart, each with a hand, and some steps more than it needs.
+fn way_through(notes: [(Spot, Hand, Int)]) -> Way {
+  var card =
+    Scorecard.new(List.filled_by(notes.size, i => Cue { spot: notes[i].0, at: 4000 + i * 1000 }))
+  var places = [Spot.f5, Spot.g5]
+  for i, (spot, hand, wasted) in notes {
+    steps = places[Int(hand)].distance(spot) + wasted
+    _ = card.record(Strike { hand, spot, at: card.cues[i].at, steps })
+    places[Int(hand)] = spot
+  }
+
+  Way.of(card)
+}
+
+type Choice { spot: Spot, easy_hand: Hand, played_hand: Hand, detours: u8 }
+
+test "the hands are blamed just if they'd be harder even without detours" (notes: List<Choice>) {
+  easy = way_through(notes.map(note => (note.spot, note.easy_hand, 0)))
+  straight = way_through(notes.map(note => (note.spot, note.played_hand, 0)))
+  played = way_through(notes.map(note => (note.spot, note.played_hand, Int(note.detours % 3) * 2)))
+  expect (Comparison { played, easy }.verdict() is :harder)
+    == (straight.effort.total() > easy.effort.total())
 }
