@@ -30,7 +30,8 @@
 - The planner never moves a stick just to clear a path, so a player may do better than it does.
 - Effort is the steps taken on the way to hits, even those before a stray, plus two for each rushed
   trip. A trip is rushed if it takes over half the time since that hand's last note. Only a run with
-  no misses is judged on effort.
+  no misses is judged on effort. The choice of hands is blamed only if it would take more effort than
+  the easy way even with each stick going straight to its notes.
 - A length is a whole number of twelfths of a beat, up to 64 beats.
 - The game pauses itself if the terminal is too small, or if over a second passes between frames.
 - Nothing is saved. A typed tune lasts until the program ends.

@@ -1,13 +1,19 @@
 // Sets the player's choice of hands beside the easy one that the game worked out.
 import ./effort { Effort }
-import ./scorecard { Scorecard }
+import ./scorecard { Cue, Scorecard }
 import ./sticks { Hand }
 
 // The hand that played a note, and how it got there from its last note.
 pub data Trip { hand: Hand, steps: Int, is_rushed: Bool }
 
 // One way through a tune. `trips` has a place for each note, which is none for a miss.
-pub data Way { trips: List<Trip?> = [], effort: Effort = Effort {}, perfects: Int = 0 }
+pub data Way {
+  trips: List<Trip?> = [],
+  effort: Effort = Effort {},
+  // What the same hands would take if each stick went straight from note to note.
+  direct_effort: Effort = Effort {},
+  perfects: Int = 0,
+}
 
 spec fn is_perfect(card: Scorecard, note: Int) -> Bool {
   card.hits.get(note) is some(some(hit)) and -90 <= hit.at - card.cues[note].at <= 90
@@ -23,14 +29,15 @@ pub fn Way.of(card: Scorecard) -> Way {
   claim result.effort.steps == card.hits.sum(hit => hit?.steps else 0)
   claim result.perfects == range_list(0, card.hits.size).count(i => is_perfect(card, i))
 
-  var way = Way {}, last_note_at = [0, 0]
+  var way = Way {}, last_notes = Hand.all.map(hand => Cue { spot: hand.home, at: 0 })
   for i, cue in card.cues {
     hit = card.hits[i] else {
       way.trips.push(none)
       continue
     }
 
-    gap = cue.at - replace(edit last_note_at[Int(hit.hand)], cue.at)
+    last_note = replace(edit last_notes[Int(hit.hand)], cue)
+    gap = cue.at - last_note.at
     way.trips.push(Trip {
       hand: hit.hand,
       steps: hit.steps,
@@ -38,6 +45,7 @@ pub fn Way.of(card: Scorecard) -> Way {
     })
 
     way.effort = way.effort.with_trip(hit.steps, gap)
+    way.direct_effort = way.direct_effort.with_trip(last_note.spot.distance(cue.spot), gap)
     if cue.timing(hit) is :perfect { way.perfects += 1 }
   }
 
@@ -50,7 +58,7 @@ pub table Verdict | message: Str {
   missed          | "Some notes got away. See which hand the easy way keeps free for them."
   easier          | "Every note, and more easily than the game's own way!"
   as_easy         | "Every note, and as easily as the game's own way."
-  wandering       | "Every note, with the easy hands. The sticks could take shorter paths."
+  wandering       | "Every note, but the sticks went a long way around."
   harder          | "Every note, but there's an easier choice of hands."
 }
 
@@ -79,5 +87,5 @@ pub fn Comparison.verdict(self) -> Verdict {
   extra = @played.effort.total() - @easy.effort.total()
   if extra < 0 { return :easier }
   if extra == 0 { return :as_easy }
-  if @agreements() == @played.trips.size { :wandering } else { :harder }
+  if @played.direct_effort.total() > @easy.effort.total() { :harder } else { :wandering }
 }

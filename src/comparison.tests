@@ -31,7 +31,11 @@ test "a miss neither agrees nor differs" {
 expect against_easy([(:left, 2), (:right, 1), (:right, 2)]).verdict() == :easier
 expect against_easy([(:right, 2), (:left, 2), (:left, 2)]).verdict() == :as_easy
 expect against_easy([(:left, 4), (:right, 2), (:left, 2)]).verdict() == :wandering
-expect against_easy([(:left, 1), (:left, 1), (:left, 4)]).verdict() == :harder
+
+test "the far hand is a harder choice than the near one" {
+  easy = way_through([(:d4, :right, 0)])
+  expect Comparison { played: way_through([(:d4, :left, each(0, 2))]), easy }.verdict() == :harder
+}
 
 test "only a hit within 90 ms counts as perfect" {
   (off, perfects) = each((-91, 0), (-90, 1), (90, 1), (91, 0))
