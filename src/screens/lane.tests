@@ -1,4 +1,6 @@
-import /src/offer { Offer }
+import sim
+import /src/offer { Offer, offers_for }
+import /src/pan { Spot }
 import /src/tune
 
 test "a grace note isn't hidden by the note after it" {
@@ -7,4 +9,38 @@ test "a grace note isn't hidden by the note after it" {
   var run = Run.new(offered.cues)
   run.advance_to(3000)
   expect ["C#4", "F#4"].all(name => draw(run, tempo, 80).text().contains(name))
+}
+
+// Short notes on two spots, often in one row, so that the hands can play them at any speed.
+fn any_trill(size: Int) -> tune.Tune {
+  first = sim.one_of(Spot.all)
+  second = sim.one_of(Spot.all.filter(spot => spot != first and (spot.row - first.row).abs() <= 1))
+  spots = [first, second]
+  tune.parse(
+    List.filled_by(size, i => "{spots[i % 2].label}:{sim.one_of([1, 1, 2, 3, 4, 6])}/12").join(" ")
+  )
+}
+
+// The row in which a note's whole name starts, at the column for its time.
+fn row_of_name(run: Run, tempo: Tempo, cue: Cue) -> Size? {
+  column = column_of(cue.at - run.now(), ms_per_column(run.card.cues))
+  draw(run, tempo, 80)
+    .text()
+    .lines()
+    .find_where(
+      line => line.char_list().size > column
+        and line.char_list()[column..].map(c => "{c}").join("").starts_with(cue.spot.label)
+    )
+}
+
+test "at every offered tempo, each note can be read, and keeps its row" (size: u8) {
+  for offered in offers_for(any_trill(2 + size % 8)) {
+    for cue in offered.cues {
+      var run = Run.new(offered.cues)
+      run.advance_to(cue.at - 1500)
+      row = row_of_name(run, offered.tempo, cue)
+      run.advance_to(cue.at + 250)
+      expect row is not none and row_of_name(run, offered.tempo, cue) == row
+    }
+  }
 }
