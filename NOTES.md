@@ -32,6 +32,7 @@
   trip. A trip is rushed if it takes over half the time since that hand's last note. Only a run with
   no misses is judged on effort. The choice of hands is blamed only if it would take more effort than
   the easy way even with each stick going straight to its notes.
+- A note's row in the lane is its row on the pan, or the nearest free one if two names would overlap.
 - A length is a whole number of twelfths of a beat, up to 64 beats.
 - The game pauses itself if the terminal is too small, or if over a second passes between frames.
 - Nothing is saved. A typed tune lasts until the program ends.

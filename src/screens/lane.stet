@@ -1,4 +1,4 @@
-// Draws the tune scrolling toward the strike line. A note's row here is its row on the pan.
+// Draws the tune scrolling toward the strike line.
 import extra/tui { Frame, Style }
 import /src/offer { Tempo, lead_in_ms }
 import /src/run { Run }
@@ -7,6 +7,7 @@ import ./palette
 
 pub const height = 5
 
+const lane_rows = List.filled_by(height, row => row)
 const line_column = 10
 
 // A note's name and a space.
@@ -30,7 +31,8 @@ pub fn draw(run: Run, tempo: Tempo, width: Int) -> Frame {
 
   draw_line(edit frame, line_column, "┃", palette.strong)
 
-  for i in cues.partition_point(cue => cue.at < start)..cues.partition_point(cue => cue.at <= end) {
+  rows = rows_for(cues[..cues.partition_point(cue => cue.at <= end)], scale)
+  for i in cues.partition_point(cue => cue.at < start)..rows.size {
     cue = cues[i]
     style = match run.card.hits[i] {
       some(hit) => Style { ..palette.of_hand(hit.hand), reverse: true }
@@ -38,7 +40,7 @@ pub fn draw(run: Run, tempo: Tempo, width: Int) -> Frame {
       none => Style { ..palette.bright, reverse: run.now() >= cue.at - window_ms }
     }
 
-    frame.put(column_of(cue.at - run.now(), scale), cue.spot.row, cue.spot.label, style)
+    frame.put(column_of(cue.at - run.now(), scale), rows[i], cue.spot.label, style)
   }
 
   frame
@@ -52,6 +54,20 @@ fn ms_per_column(cues: [Cue]) -> Int {
   }
 
   max(scale, fastest_ms_per_column)
+}
+
+// A note's row is its row on the pan, or the nearest free one if another name is in the way there.
+fn rows_for(cues: [Cue], scale: Int) -> List<Int> {
+  var rows = List<Int>(), free_at = [0; height]
+  for cue in cues {
+    free_rows = lane_rows.filter(row => free_at[row] <= cue.at)
+    nearest = free_rows.min_by(row => (row - cue.spot.row).abs())
+      else panic("two sticks can't play fast enough to fill every row")
+    free_at[nearest] = cue.at + note_width * scale
+    rows.push(nearest)
+  }
+
+  rows
 }
 
 // Rounds to the nearest column, so that a note is on the line at the moment that it's due.

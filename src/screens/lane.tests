@@ -44,3 +44,8 @@ test "at every offered tempo, each note can be read, and keeps its row" (size: u
     }
   }
 }
+
+test "a note leaves its row on the pan only while another name is in the way" {
+  cues = [1000, 1119, 1120].map(at => Cue { spot: :c_sharp4, at })
+  expect rows_for(cues, 30) == [0, 1, 0]
+}
