@@ -129,6 +129,16 @@ test "the game pauses in a terminal that's too small" {
   expect player.run().now() == 16
 }
 
+test "Space doesn't restart a game that can't be seen" {
+  var player = on_stage()
+  player.session.resize((79, 24))
+  for _ in 0..2 { player.wait(16) }
+  player.press(" w")
+  player.wait(16)
+  expect player.sees("Paused") and player.run().sticks.left.spot == :f5
+  expect player.run().now() == 32
+}
+
 fn key_for(press: Press) -> Text {
   keys = if press.hand is :left { "wsadf" } else { "ikjlh" }
   at = if press.command is :step(direction) { Int(direction) } else { 4 }
