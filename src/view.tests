@@ -295,6 +295,20 @@ test "no keys, waits or sizes make it panic" (actions: List<Action>) {
   _ = player.screen()
 }
 
+test "no keys or waits change a run that can't be seen" (turns: List<(Bool, u8, u8)>) {
+  var player = on_stage()
+  player.session.resize(each((79, 24), (80, 23)))
+  for _ in 0..2 { player.wait(16) }
+  hidden = player.run()
+  keys = all_keys.filter(key => key != escape)
+  for (presses_space, choice, ms) in turns.first_items(10) {
+    if presses_space { player.press(" ") }
+    player.press(keys[choice % keys.size])
+    player.wait(Int(ms))
+    expect player.run() == hidden
+  }
+}
+
 test "the menu's help fits the screen" {
   var player = Player.new()
   expect player.sees("q quit")
