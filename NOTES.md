@@ -35,4 +35,5 @@
 - A note's row in the lane is its row on the pan, or the nearest free one if two names would overlap.
 - A length is a whole number of twelfths of a beat, up to 64 beats.
 - The game pauses itself if the terminal is too small, or if over a second passes between frames.
+  While the terminal is too small, Space and the sticks' keys do nothing.
 - Nothing is saved. A typed tune lasts until the program ends.

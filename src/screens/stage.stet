@@ -51,13 +51,16 @@ pub fn show(edit game: Game, title: Str) {
           draw(game, title),
         )
       )
+      handle_keys(edit game, clock)
     } else {
       ui.text(
         "Paused. The pan needs a terminal of {width} by {height}, and this one is {columns} by {rows}."
       )
     }
   })
+}
 
+fn handle_keys(edit game: Game, clock: Int) {
   if ui.is_pressed(:char(' ')) { game.set_paused(not game.is_paused, clock) }
   ui.on_event(event => {
     // Capitals count too, in case Caps Lock is on.
