@@ -53,6 +53,19 @@ test "a tune from a file is played through to its review" {
   expect Stdout.out.contains("song.txt at") and Stdout.out.contains("1 of 1 hit, 1 perfect")
 }
 
+test "Ctrl-Z suspends the program, and the tune waits for the player afterward" {
+  run_as_written()
+  supply("F5")
+  Stdin.after(1s, "\r")
+  Stdin.after(2s, "\x1a")
+  Stdin.after(20s, "\x03")
+  expect main() == 130
+
+  // The screen is given back for Ctrl-Z, and again at the end.
+  expect Stdout.out.utf8_lossy().count("\x1b[?1049l") == 2
+  expect Stdout.out.contains("Paused") and not Stdout.out.contains("got away")
+}
+
 test "a file that can't be played is refused, with the reason" {
   run_as_written()
   (notes, reason) = each(("C H", "isn't a note"), ("", "no notes"), ("C:1/12 E:1/12 G#", "No way"))
