@@ -36,8 +36,10 @@ fn Player.wait(edit self, ms: Int) {
 }
 
 fn Player.run(self) -> Run {
-  :stage(game) = @app.screen else panic("no tune is being played")
-  game.run
+  match @app.screen {
+    :stage(game) | :demonstration(game, _) => game.run
+    else => panic("no tune is being played")
+  }
 }
 
 // The first tune is Hot Cross Buns, whose first note is an E4 at four seconds.
@@ -118,6 +120,21 @@ test "the game pauses if it was suspended" {
   var player = on_stage()
   player.session.advance(1m)
   expect player.sees("Paused") and player.run().now() == 0
+}
+
+test "Ctrl-Z leaves any game paused where it was" (keys: List<u8>) {
+  var player = Player.new()
+  player.press(each("\r", "v") + each("", " "))
+  stage_keys = all_keys.filter(key => key != escape)
+  for choice in keys.first_items(5) {
+    player.press(stage_keys[choice % stage_keys.size])
+    player.wait(Int(choice))
+  }
+
+  player.press("\x1a")
+  left_at = player.run()
+  player.wait(500)
+  expect player.sees("Paused") and player.run() == left_at
 }
 
 test "the game pauses in a terminal that's too small" {
