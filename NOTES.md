@@ -34,6 +34,6 @@
   the easy way even with each stick going straight to its notes.
 - A note's row in the lane is its row on the pan, or the nearest free one if two names would overlap.
 - A length is a whole number of twelfths of a beat, up to 64 beats.
-- The game pauses itself if the terminal is too small, or if over a second passes between frames.
-  While the terminal is too small, Space and the sticks' keys do nothing.
+- The game pauses itself at Ctrl-Z, if over a second passes between frames, or if the terminal is too
+  small. While it's too small, Space and the sticks' keys do nothing.
 - Nothing is saved. A typed tune lasts until the program ends.

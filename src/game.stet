@@ -3,7 +3,7 @@ import ./offer { Offer }
 import ./run { Command, Run }
 import ./sticks { Hand }
 
-// After a longer gap between frames, as when the program was suspended, the game pauses itself.
+// After a longer gap between frames, as when a signal stopped the program, the game pauses itself.
 const longest_frame_ms = 1000
 
 // In a demonstration, the game plays its own plan and the sticks' keys do nothing.

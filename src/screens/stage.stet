@@ -63,6 +63,13 @@ pub fn show(edit game: Game, title: Str) {
 fn handle_keys(edit game: Game, clock: Int) {
   if ui.is_pressed(:char(' ')) { game.set_paused(not game.is_paused, clock) }
   ui.on_event(event => {
+    // `clock` doesn't count the time spent in a Ctrl-Z, so the game would see no gap. The key is
+    // passed on, to suspend the program.
+    if event is :key(:char('z'), :ctrl) {
+      game.set_paused(true, clock)
+      return false
+    }
+
     // Capitals count too, in case Caps Lock is on.
     :key(:char(key), :plain | :shift) = event else return false
     (hand, command) = binding(key.lower_ascii()) else return false
