@@ -18,6 +18,8 @@ pub type Game {
 }
   // The notes being played are the very ones that a workable plan was found for.
   claim @run.card.cues == @offer.cues
+  // A game never swaps its run for another, in which the sticks have jumped or a hit is gone.
+  claim every method { @run.follows_from(old @run) }
 
 pub fn Game.new(take chosen: Offer, performer: Performer, clock: Int) -> Game {
   Game { performer, run: Run.new(chosen.cues), offer: chosen, last_clock: clock }
@@ -69,6 +71,10 @@ pub fn Game.press(edit self, hand: Hand, command: Command, clock: Int) {
 }
 
 pub fn Game.set_paused(edit self, is_paused: Bool, clock: Int) {
+  // The run takes up from where it stopped, so none of a pause's time is played.
+  claim @is_paused == is_paused and @last_clock == clock
+  claim if old @is_paused { @run == old @run }
+
   @tick(clock)
   @is_paused = is_paused
 }

@@ -43,12 +43,19 @@ pub type Run { pub readonly sticks: Sticks, pub readonly card: Scorecard, hands:
       }
     }
   }
-  // However a run is played, time goes forward, and each stick pays for all the ground it covers.
-  claim every method {
-    @sticks.now >= old @sticks.now
-      and had_time((old @sticks).left, @sticks.left)
-      and had_time((old @sticks).right, @sticks.right)
-  }
+  claim every method { @follows_from(old self) }
+
+// However a run is played, time goes forward, each stick pays for all the ground it covers, and no
+// hit is taken back.
+pub spec fn Run.follows_from(self, was: Run) -> Bool {
+  @sticks.now >= was.sticks.now
+    and had_time(was.sticks.left, @sticks.left)
+    and had_time(was.sticks.right, @sticks.right)
+    and @card.cues == was.card.cues
+    and every i in 0..was.card.hits.size {
+      if was.card.hits[i] is not none { @card.hits[i] == was.card.hits[i] }
+    }
+}
 
 spec fn had_time(was: Stick, stick: Stick) -> Bool {
   was.free_at + 150 * was.spot.distance(stick.spot) <= stick.free_at
