@@ -22,6 +22,11 @@ pub type Offer {
 }
   claim is_workable(@cues, @plan)
 
+// The offer has every note of the tune, in order.
+pub spec fn Offer.is_for(self, tune: Tune) -> Bool {
+  @cues.size == tune.notes.size and every i in 0..@cues.size { @cues[i].spot == tune.notes[i].spot }
+}
+
 // Returns none if no workable plan was found.
 pub fn Offer.at_tempo(tune: Tune, tempo: Tempo) -> Offer? {
   claim if result is some(offer) { offer.tempo == tempo and offer.cues == cues_for(tune, tempo) }
@@ -46,6 +51,8 @@ pub fn Offer.planned_card(self) -> Scorecard {
 
 // Returns the offers from slowest to fastest.
 pub fn offers_for(tune: Tune) -> List<Offer> {
+  claim every offer in result { offer.is_for(tune) }
+
   var offers = List<Offer>()
   for tempo in slowest_tempo..=fastest_tempo by tempo_step {
     if Offer.at_tempo(tune, tempo) is some(offer) { offers.push(offer) }

@@ -8,6 +8,11 @@ pub type Piece { pub readonly title: Text, pub readonly offers: Frozen<List<Offe
 pub type Unplayable { pub message: Text }
 
 pub fn Piece.new(title: Str, notes: Str) -> Piece {
+  // Each tempo on the menu is for the whole of the list that was given.
+  claim if succeeds {
+    every offered in result.offers { offered.is_for(tune.parse(notes)) }
+  }
+
   parsed = tune.parse(notes) catch e { fail Unplayable { message: e.message() } }
   offers = offer.offers_for(parsed)
   if offers.is_empty() {
