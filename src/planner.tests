@@ -1,3 +1,4 @@
+import ./comparison { Way }
 import ./run { Run }
 
 fn evenly(spots: [Spot], gap: Int) -> List<Cue> {
@@ -86,4 +87,36 @@ fn fewest_steps(left: Spot, right: Spot, spots: [Spot]) -> Int {
 test "with time to spare, no choice of hands takes fewer steps" (spots: [Spot; 6]) {
   plan = find_plan(evenly(spots, 5000)) else panic("a slow tune can always be played")
   expect plan.count(press => press.command is :step(_)) == fewest_steps(:f5, :g5, spots)
+}
+
+// Tries every choice of hands. `last` has each hand's last note.
+fn least_effort(last: [Cue; 2], cues: [Cue]) -> Int {
+  cue = cues.first() else return 0
+  var efforts = List<Int>()
+  for hand in 0..2 {
+    obstacle = last[1 - hand].spot
+    if obstacle == cue.spot { continue }
+    steps = steps_around(last[hand].spot, cue.spot, obstacle)
+    penalty = if steps * 300 > cue.at - last[hand].at { 2 } else { 0 }
+    var next = last
+    next[hand] = cue
+    efforts.push(steps + penalty + least_effort(next, cues[1..]))
+  }
+
+  efforts.min() else panic("the sticks aren't both on the note")
+}
+
+// Any trip fits in a second, and the longest is rushed in under 1.8.
+test "with time for any trip, no choice of hands is easier, counting rushes" (
+  notes: [(Spot, u8); 7],
+) {
+  var cues = List<Cue>(), at = 3000
+  for (spot, extra) in notes {
+    at += 1000 + Int(extra) * 4
+    cues.push(Cue { spot, at })
+  }
+
+  plan = find_plan(cues) else panic("a slow tune can always be played")
+  homes = [Cue { spot: :f5, at: 0 }, Cue { spot: :g5, at: 0 }]
+  expect Way.of(played(cues, plan).card).effort.total() == least_effort(homes, cues)
 }
