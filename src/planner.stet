@@ -11,9 +11,6 @@ import ./sticks { Hand, rebound_ms, step_ms }
 
 const spot_count = Spot.all.size
 
-// A hand that has been free for this many steps can reach any note, even by a detour.
-const longest_trip = 8
-
 // Where a hand played its last note, and when. Both hands start as if they'd just played.
 type Rest { spot: Spot, since: Int = 0 }
 
@@ -56,15 +53,15 @@ pub fn find_plan(cues: [Cue]) -> List<Press>? {
 fn Draft.rank(self) -> (Int, Int) { (@effort.total(), @crossings) }
 
 // Tries the note with each hand after each draft. Two results are alike if the idle hand is on the
-// same spot and has had time for as many steps, and then only the easier is kept.
+// same spot, and then only the easier is kept. That hand has rested as long in both, since it must
+// have played the latest note on its spot.
 fn extend_all(drafts: [Draft], cue: Cue) -> List<(Draft, Leg)> {
-  var best = Map<(Hand, Spot, Int), (Draft, Leg)>()
+  var best = Map<(Hand, Spot), (Draft, Leg)>()
   for previous, draft in drafts {
     for hand in Hand.all {
       route = draft.find_route(hand, cue) else continue
       next = draft.after(hand, route, cue)
-      idle = next.rests[Int(hand.other())]
-      kind = (hand, idle.spot, min((cue.at - idle.since) / step_ms, longest_trip))
+      kind = (hand, next.rests[Int(hand.other())].spot)
       if best.get(kind) is some((rival, _)) and rival.rank() <= next.rank() { continue }
 
       var presses =
