@@ -6,13 +6,20 @@
 - It doesn't say what makes a choice of hands easy. Here that means few steps, and few trips that
   have to be rushed.
 - It doesn't mention chords, so a tune has one note at a time.
+- Which of two repeated notes should a strike claim? It takes the nearer, so one miss doesn't make
+  all the rest late. But if they're 250 ms apart, a player who's 130 ms late for each is told "Early",
+  misses the first and ends on a stray. Taking the earliest would count all of those as late hits.
+- Should the planner find every playable tempo, and the very easiest way? It's taken to need only a
+  workable, easy one. Moving a stick to clear a path, or keeping more drafts, would find a few more.
+- Should r, v, t and q work with Caps Lock on? Only the sticks' keys do.
 
 ## Rules that must always hold
 1. If I'm offered a tempo, I can hit every note at it: the game has found a way, with the same
    sticks and keys that I have.
 2. One strike never claims more than one note, and no note is claimed twice.
 3. My two sticks are never on the same spot, even while one of them is on its way.
-4. A strike on the right note at the right time always counts, and no other strike does.
+4. A strike on the right note at the right time always counts, unless that note is already claimed.
+   No other strike does.
 5. A stick never jumps. It moves one spot at a time, and each step takes time.
 6. The review shows the hands that I really used, beside ones that really work.
 
@@ -27,7 +34,8 @@
 - The sticks start on F5 and G5, four seconds before the tune.
 - The tempos that are tried are 30 to 240 beats a minute, in tens. A tune with no plan at any of them
   is refused, and for a file the program then exits with 1.
-- The planner never moves a stick just to clear a path, so a player may do better than it does.
+- The planner never moves a stick just to clear a path, and doesn't try every route. So a player may
+  do better than it does, and a tempo that could be played may not be offered.
 - Effort is the steps taken on the way to hits, even those before a stray, plus two for each rushed
   trip. A trip is rushed if it takes over half the time since that hand's last note. Only a run with
   no misses is judged on effort. The choice of hands is blamed only if it would take more effort than

@@ -51,8 +51,8 @@ Tempos and the review:
 - A tempo's notes are those of the tune that was read, in order, and a run's notes are the ones that
   its tempo's plan was checked against.
 - The record that the review is drawn from gives each note the hand that claimed it, and has the
-  run's own numbers of strays, steps and perfect hits. Beside those are the hands of the tempo's
-  plan, which miss no note.
+  run's own numbers of strays, perfect hits and steps that led to hits. Beside those are the hands of
+  the tempo's plan, which miss no note.
 
 The proofs are about calls that return, so they don't rule out a panic.
 
@@ -66,11 +66,12 @@ program would panic.
 - Keys that wait for a busy stick: that they're carried out in turn and on time, which are dropped,
   and that the left hand wins a tie. So is the count of steps that each hit is given. Generated keys
   for both hands are compared with a plain model of the rules, in src/model.tests.
-- That the screen passes on each key once, as the right command, and pauses for Space or a small
-  terminal.
+- That the screen starts the tune and tempo that were picked, passes on each key once, as the right
+  command, and pauses for Space, Ctrl-Z or a small terminal.
 - That plans are found and are easy. For short, slow tunes they're compared with every choice of
   hands. The plans for generated tunes are played in the plain model, and each built-in tune is
   played by its keys at its fastest tempo.
 - Reading note lists, and timing notes from the tempo.
+- That a demonstration follows the plan.
 - The review's rushed trips, its verdict, and its count of hands that agree.
 - All that's drawn: the sticks, the numbers on the pan, the lane, the menu and the review.
