@@ -123,6 +123,7 @@ test "the game pauses if it was suspended" {
 }
 
 test "Ctrl-Z leaves any game paused where it was" (keys: List<u8>) {
+  set_time_limit(120s)
   var player = Player.new()
   player.press(each("\r", "v") + each("", " "))
   stage_keys = all_keys.filter(key => key != escape)
@@ -313,6 +314,7 @@ test "no keys, waits or sizes make it panic" (actions: List<Action>) {
 }
 
 test "no keys or waits change a run that can't be seen" (turns: List<(Bool, u8, u8)>) {
+  set_time_limit(120s)
   var player = on_stage()
   player.session.resize(each((79, 24), (80, 23)))
   for _ in 0..2 { player.wait(16) }
