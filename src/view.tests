@@ -105,6 +105,54 @@ test "a strike's timing is shown on its own hand's side, for a moment" {
   expect not player.sees(word) and not player.sees("Stray")
 }
 
+// Starts a typed tune. Its first note is due at 4000 ms.
+fn playing(notes: Str, tempo: Int) -> Player {
+  var player = Player.new()
+  player.press("t{notes}\r{left.repeat(30)}{right.repeat((tempo - 30) / 10)}\r")
+  expect player.sees("Your tune 1  {tempo} beats a minute")
+  player
+}
+
+// Strikes with the left stick, which starts on F5, and expects to be told `word`.
+fn Player.strike_at(edit self, time: Int, word: Str) {
+  @wait(time - @run().now())
+  @press("f")
+  expect @screen().lines().any(line => line.words().first() == word)
+}
+
+// At 120, these are due at 4000, 4250, 4500 and 4750.
+const repeated_notes = "F5:1/2 F5:1/2 F5:1/2 F5:1/2"
+
+test "a player who drags or hurries through repeated notes hits them all, and is told which" {
+  (off, word) = each((130, "Late"), (-130, "Early"))
+  var player = playing(repeated_notes, 120)
+  for due in [4000, 4250, 4500, 4750] { player.strike_at(due + off, word) }
+  player.wait(2000)
+  expect player.sees("You   4 of 4 hit, 0 perfect, 0 steps, 0 rushed, 0 strays")
+}
+
+test "skipping a repeated note doesn't spoil those that are then played in time" {
+  var player = playing(repeated_notes, 120)
+  for time in [4200, 4500, 4750] { player.strike_at(time, "Perfect") }
+  player.wait(2000)
+  expect player.sees("You   3 of 4 hit, 3 perfect, 0 steps, 0 rushed, 0 strays")
+  expect player.sees("You   miss L0   L0   L0")
+}
+
+test "a strike between two repeated notes is late for the first, until it's perfect for the second" {
+  (time, note, word) = each((4159, 0, "Late"), (4160, 1, "Perfect"))
+  var player = playing(repeated_notes, 120)
+  player.strike_at(time, word)
+  expect player.run().card.hits.find_where(hit => hit is not none) == note
+}
+
+test "a strike that's perfect for two notes claims the nearer, or the earlier in a tie" {
+  (time, note) = each((4075, 0), (4076, 1))
+  var player = playing("F5:1/2 F5:1/2", 200)  // These are due at 4000 and 4150.
+  player.strike_at(time, "Perfect")
+  expect player.run().card.hits.find_where(hit => hit is not none) == note
+}
+
 test "nothing moves during a pause" {
   var player = on_stage()
   player.wait(500)
