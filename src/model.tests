@@ -87,7 +87,8 @@ fn Model.strike(edit self, hand: Hand) {
     if cue.spot == mine.spot and off <= 220 and @hits[i] is none { candidates.push((off, i)) }
   }
 
-  (off, note) = candidates.min() else {
+  close = candidates.filter(((off, _)) => off <= 90)
+  (off, note) = (if close.is_empty() { candidates.first() } else { close.min() }) else {
     @strays += 1
     mine.feedback = Feedback { outcome: :stray, at: @now }
     return

@@ -93,12 +93,28 @@ pub fn Scorecard.record(edit self, strike: Strike) -> Size? {
     every i in 0..@cues.size { @hits[i] is not none or not fits(strike, @cues[i]) }
   }
 
-  // Of the notes that it fits, it claims the nearest, or the earlier in a tie.
+  // If any of those notes is within 90 ms, it claims the nearest, or the earlier in a tie.
+  // Otherwise it claims the earliest.
   claim if result is some(claimed) {
+    has_close_note = any i in 0..@cues.size { (old self).is_open_within(90, strike, i) }
     every i in 0..@cues.size {
-      if (old @hits)[i] is none and fits(strike, @cues[i]) {
-        is_preferred(strike, @cues, claimed, i)
+      if (old self).is_open_within(220, strike, i) {
+        if has_close_note { is_nearer(strike, @cues, claimed, i) } else { claimed <= i }
       }
+    }
+  }
+
+  // A strike that's in time for an open note is always perfect, whatever was skipped before it.
+  claim every i in 0..@cues.size {
+    if (old self).is_open_within(90, strike, i) {
+      result is some(claimed) and @cues[claimed].timing(strike) is :perfect
+    }
+  }
+
+  // Nobody is told that they're early while they're late for a note that they could still hit.
+  claim if result is some(claimed) and @cues[claimed].timing(strike) is :early {
+    every i in 0..@cues.size {
+      if (old self).is_open_within(220, strike, i) { strike.at < @cues[i].at }
     }
   }
 
@@ -110,7 +126,12 @@ pub fn Scorecard.record(edit self, strike: Strike) -> Size? {
   claimed
 }
 
-spec fn is_preferred(strike: Strike, cues: [Cue], chosen: Int, rival: Int) -> Bool {
+// The note is unclaimed, on the strike's spot, and due within `ms` of it.
+spec fn Scorecard.is_open_within(self, ms: Int, strike: Strike, note: Int) -> Bool {
+  @hits[note] is none and @cues[note].spot == strike.spot and ms_off(strike, @cues[note]) <= ms
+}
+
+spec fn is_nearer(strike: Strike, cues: [Cue], chosen: Int, rival: Int) -> Bool {
   (off, rival_off) = (ms_off(strike, cues[chosen]), ms_off(strike, cues[rival]))
   off < rival_off or (off == rival_off and chosen <= rival)
 }

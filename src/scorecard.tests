@@ -10,6 +10,22 @@ test "a strike that's close to two notes claims just the nearer, or the earlier 
   expect card.record(strike_at(:c4, at)) == nearer and card.hit_count() == 1
 }
 
+type Offset = Int where -220 <= it <= 220
+
+test "a player who's steadily early or late hits every note of a row" (
+  off: Offset,
+  gaps: List<u8>,
+) {
+  // No strike is within 90 ms of the next note, where it would be taken for a perfect one.
+  var cues: List<Cue> = [Cue { spot: :c4, at: 1000 }]
+  for i, gap in gaps {
+    cues.push(Cue { spot: :c4, at: cues[i].at + max(off, 0) + 91 + gap })
+  }
+
+  var card = Scorecard.new(cues)
+  for i, cue in cues { expect card.record(strike_at(:c4, cue.at + off)) == i }
+}
+
 test "a note can't be claimed twice" {
   var card = repeated_c()
   expect card.record(strike_at(:c4, 1000)) == 0
