@@ -6,9 +6,6 @@
 - It doesn't say what makes a choice of hands easy. Here that means few steps, and few trips that
   have to be rushed.
 - It doesn't mention chords, so a tune has one note at a time.
-- Which of two repeated notes should a strike claim? It takes the nearer, so one miss doesn't make
-  all the rest late. But if they're 250 ms apart, a player who's 130 ms late for each is told "Early",
-  misses the first and ends on a stray. Taking the earliest would count all of those as late hits.
 - Should the planner find every playable tempo, and the very easiest way? It's taken to need only a
   workable, easy one. Moving a stick to clear a path, or keeping more drafts, would find a few more.
 - Should r, v, t and q work with Caps Lock on? Only the sticks' keys do.
@@ -16,10 +13,11 @@
 ## Rules that must always hold
 1. If I'm offered a tempo, I can hit every note at it: the game has found a way, with the same
    sticks and keys that I have.
-2. One strike never claims more than one note, and no note is claimed twice.
+2. One strike never claims more than one note, and no note is claimed twice. A strike is a stray only
+   if there's no note that it could claim.
 3. My two sticks are never on the same spot, even while one of them is on its way.
 4. A strike on the right note at the right time always counts, unless that note is already claimed.
-   No other strike does.
+   No other strike does. One that's within 90 ms of an unclaimed note on its spot is always perfect.
 5. A stick never jumps. It moves one spot at a time, and each step takes time.
 6. The review shows the hands that I really used, beside ones that really work.
 
@@ -29,8 +27,7 @@
   when its key was pressed.
 - A stick that's blocked forgets its waiting keys. A step into the rim is ignored. If both sticks
   are waiting to act at the same instant, the left goes first.
-- A hit is perfect within 90 ms. A strike that fits two notes claims the nearer, or the earlier in a
-  tie. One that claims nothing is counted as a stray, and has no other cost.
+- A stray is counted, and has no other cost.
 - The sticks start on F5 and G5, four seconds before the tune.
 - The tempos that are tried are 30 to 240 beats a minute, in tens. A tune with no plan at any of them
   is refused, and for a file the program then exits with 1.

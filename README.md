@@ -21,6 +21,11 @@ Pick a tune with ↑ and ↓ and a tempo with ← and →, and press Enter. Pres
 Strike as a note's first letter reaches the line. The next three notes are numbered on the pan. You
 can press keys ahead, and a stick carries them out in turn. Space pauses, and Esc goes back.
 
+A strike claims one of the unclaimed notes on its spot that are due within 220 ms of it, and is a
+stray if there are none. If any is within 90 ms, it claims the nearest, or the earlier in a tie, and
+is perfect. Otherwise it claims the earliest, and is early or late. So on repeated notes, a very late
+strike that comes within 90 ms of the next note is taken for a perfect hit on that one.
+
 ## Your own tunes
 Press t in the menu to type a list of notes, or name a file that holds one:
 
@@ -44,8 +49,9 @@ Keys and strikes, from the point where the screen has passed a key to the game:
 - A strike key makes at most one strike, now or later. A step's key makes none, and nor does waiting.
 - What's scored is the hand, spot and time of the stick that struck.
 - A strike that lands claims one note if an unclaimed note on its spot is due within 220 ms, and is
-  one stray otherwise. It claims the nearest, or the earlier in a tie. A hit is never taken back, and
-  no note is claimed twice.
+  one stray otherwise. If any is within 90 ms, it claims the nearest, or the earlier in a tie, and
+  is perfect. Otherwise it claims the earliest, so it's never judged early while it's late for a note
+  that it could claim. A hit is never taken back, and no note is claimed twice.
 
 Tempos and the review:
 - A tempo's notes are those of the tune that was read, in order, and a run's notes are the ones that
@@ -74,4 +80,5 @@ program would panic.
 - Reading note lists, and timing notes from the tempo.
 - That a demonstration follows the plan.
 - The review's rushed trips, its verdict, and its count of hands that agree.
-- All that's drawn: the sticks, the numbers on the pan, the lane, the menu and the review.
+- All that's drawn: the sticks, the word that's shown for a strike, the numbers on the pan, the lane,
+  the menu and the review.

@@ -121,7 +121,7 @@ pub fn Scorecard.record(edit self, strike: Strike) -> Size? {
   claim @strays == old @strays + if result is none { 1 } else { 0 }
   claim @strikes() == (old self).strikes() + 1
 
-  claimed = @nearest_open(strike)
+  claimed = @note_for(strike)
   if claimed is some(i) { @hits[i] = strike } else { @strays += 1 }
   claimed
 }
@@ -136,21 +136,32 @@ spec fn is_nearer(strike: Strike, cues: [Cue], chosen: Int, rival: Int) -> Bool 
   off < rival_off or (off == rival_off and chosen <= rival)
 }
 
-// Choosing the nearest keeps one miss in a row of repeated notes from making all the others late.
-fn Scorecard.nearest_open(self, strike: Strike) -> Size? {
-  var nearest: Size? = none
+// Choosing the earliest keeps a late player from being early for the next of some repeated notes.
+// A perfect hit comes first, though, or one miss would make all the rest of them late.
+fn Scorecard.note_for(self, strike: Strike) -> Size? {
+  var chosen: Size? = none
   for i in @cues.partition_point(cue => cue.at < strike.at - window_ms)..@cues.size {
+    invariant if chosen is some(best) { best < i }
+
+    // No note that would make a perfect hit has been passed over for a farther one.
+    invariant every passed in 0..i {
+      if chosen is some(best) and @is_open_within(90, strike, passed) {
+        is_nearer(strike, @cues, best, passed)
+      }
+    }
+
     cue = @cues[i]
     if cue.at > strike.at + window_ms { break }
     if cue.spot != strike.spot or @hits[i] is not none { continue }
-    if nearest is some(best) and (@cues[best].at - strike.at).abs() <= (cue.at - strike.at).abs() {
+    off = (cue.at - strike.at).abs()
+    if chosen is some(best) and (off > perfect_ms or (@cues[best].at - strike.at).abs() <= off) {
       continue
     }
 
-    nearest = i
+    chosen = i
   }
 
-  nearest
+  chosen
 }
 
 pub fn Scorecard.hit_count(self) -> Int { @hits.count(hit => hit is not none) }

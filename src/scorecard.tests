@@ -4,10 +4,10 @@ fn repeated_c() -> Scorecard {
   Scorecard.new([Cue { spot: :c4, at: 1000 }, Cue { spot: :c4, at: 1200 }])
 }
 
-test "a strike that's close to two notes claims just the nearer, or the earlier in a tie" {
-  (at, nearer) = each((1050, 0), (1100, 0), (1101, 1))
+test "a strike that's close to two notes claims just the earlier, unless it's perfect for the later" {
+  (at, note) = each((1050, 0), (1100, 0), (1101, 0), (1109, 0), (1110, 1))
   var card = repeated_c()
-  expect card.record(strike_at(:c4, at)) == nearer and card.hit_count() == 1
+  expect card.record(strike_at(:c4, at)) == note and card.hit_count() == 1
 }
 
 type Offset = Int where -220 <= it <= 220
