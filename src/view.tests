@@ -328,6 +328,35 @@ test "a demonstration goes back to the review that it was started from" {
   expect player.screen() == review_screen and player.sees("You   0 of 1 hit")
 }
 
+test "V, T and Q work in the menu with Caps Lock on" {
+  var player = Player.new()
+  player.press("V")
+  expect player.sees("The game is playing")
+  player.press(escape)
+  player.press("T")
+  expect player.sees("Type a tune") and player.app.draft == ""
+  player.press("Q")
+  expect player.app.draft == "Q" and not player.session.has_quit()
+  player.press(escape)
+  player.press("Q")
+  expect player.session.has_quit()
+}
+
+fn in_review() -> Player {
+  var player = playing("C", 30)
+  player.wait(5500)
+  expect player.sees("r retry")
+  player
+}
+
+test "R and V work in a review with Caps Lock on" {
+  (key, footer) = each(("R", "Space pause   Esc back"), ("V", "The game is playing the easy way"))
+  var player = in_review()
+  player.press(key)
+  expect player.screen().lines().any(line => line.trim().starts_with(footer))
+  expect player.run().now() == 0
+}
+
 type Action = key(u8) | wait(u8) | resize(u8, u8)
 
 const all_keys: List<Text> = [
