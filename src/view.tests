@@ -357,6 +357,26 @@ test "R and V work in a review with Caps Lock on" {
   expect player.run().now() == 0
 }
 
+test "each capital does what its small letter does, on every screen but the one for typing" {
+  var start = each(Player.new(), on_stage(), in_review())
+  start.press(each("", "v"))  // From the menu or a review, v starts a demonstration.
+  for letter in "abcdefghijklmnopqrstuvwxyz".chars {
+    var small = copy start, capital = copy start
+    small.press("{letter}")
+    capital.press("{letter}".upper_ascii())
+    expect capital.app == small.app and capital.session.has_quit() == small.session.has_quit()
+  }
+}
+
+test "on the screen for typing, every letter is just text" {
+  letters = "abcdefghijklmnopqrstuvwxyzABCDEFGHIJKLMNOPQRSTUVWXYZ"
+  var player = Player.new()
+  player.press("t{letters}")
+  expect player.sees("Type a tune")
+    and player.app.draft == letters
+    and not player.session.has_quit()
+}
+
 type Action = key(u8) | wait(u8) | resize(u8, u8)
 
 const all_keys: List<Text> = [
