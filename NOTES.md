@@ -8,7 +8,6 @@
 - It doesn't mention chords, so a tune has one note at a time.
 - Should the planner find every playable tempo, and the very easiest way? It's taken to need only a
   workable, easy one. Moving a stick to clear a path, or keeping more drafts, would find a few more.
-- Should r, v, t and q work with Caps Lock on? Only the sticks' keys do.
 
 ## Rules that must always hold
 1. If I'm offered a tempo, I can hit every note at it: the game has found a way, with the same
@@ -39,6 +38,8 @@
   the easy way even with each stick going straight to its notes.
 - A note's row in the lane is its row on the pan, or the nearest free one if two names would overlap.
 - A length is a whole number of twelfths of a beat, up to 64 beats.
+- Each capital does what its small letter does, except while a tune is being typed, when letters are
+  just text.
 - The game pauses itself at Ctrl-Z, if over a second passes between frames, or if the terminal is too
   small. While it's too small, Space and the sticks' keys do nothing.
 - Nothing is saved. A typed tune lasts until the program ends.

@@ -73,7 +73,7 @@ program would panic.
   and that the left hand wins a tie. So is the count of steps that each hit is given. Generated keys
   for both hands are compared with a plain model of the rules, in src/model.tests.
 - That the screen starts the tune and tempo that were picked, passes on each key once, as the right
-  command, and pauses for Space, Ctrl-Z or a small terminal.
+  command, and pauses for Space, Ctrl-Z or a small terminal. That capitals work as small letters do.
 - That plans are found and are easy. For short, slow tunes they're compared with every choice of
   hands. The plans for generated tunes are played in the plain model, and each built-in tune is
   played by its keys at its fastest tempo.

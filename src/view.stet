@@ -4,6 +4,7 @@ import ./app { App, Review }
 import ./screens/composer
 import ./screens/menu
 import ./screens/review
+import ./screens/shortcut
 import ./screens/stage
 
 // This runs again after every key or timer, so the screens change the state only inside handlers.
@@ -23,8 +24,8 @@ pub fn show(edit app: App) {
     // None of a stick's keys does anything here, since the player may still be pressing them.
     :review(finished) => {
       review.show(finished, title)
-      if ui.is_pressed(:char('r')) { app.play(ui.elapsed().ms()) }
-      if ui.is_pressed(:char('v')) { app.demonstrate(ui.elapsed().ms()) }
+      if shortcut.is_pressed('r') { app.play(ui.elapsed().ms()) }
+      if shortcut.is_pressed('v') { app.demonstrate(ui.elapsed().ms()) }
     }
   }
 

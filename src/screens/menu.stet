@@ -3,6 +3,7 @@ import extra/term_ui as ui
 import /src/app { App }
 import /src/piece { Piece }
 import ./palette
+import ./shortcut
 
 const columns = [
   ui.TableColumn { title: "Tune", width: :fill },
@@ -31,9 +32,9 @@ pub fn show(edit app: App) {
   if ui.is_pressed(:left) { app.piece().slow_down() }
   if ui.is_pressed(:right) { app.piece().speed_up() }
   if ui.is_pressed(:enter) { app.play(ui.elapsed().ms()) }
-  if ui.is_pressed(:char('v')) { app.demonstrate(ui.elapsed().ms()) }
-  if ui.is_pressed(:char('t')) { app.screen = :composer }
-  if ui.is_pressed(:char('q')) { ui.quit() }
+  if shortcut.is_pressed('v') { app.demonstrate(ui.elapsed().ms()) }
+  if shortcut.is_pressed('t') { app.screen = :composer }
+  if shortcut.is_pressed('q') { ui.quit() }
 }
 
 fn cell(piece: Piece, column: Size, is_selected: Bool) -> Text {
