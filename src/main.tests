@@ -74,6 +74,17 @@ test "a file that can't be played is refused, with the reason" {
   expect main() == 1 and Log.lines.any(line => line.contains(reason))
 }
 
+test "a file's error shows 20 characters of a bad word" {
+  run_as_written()
+  (word, shown) = each(
+    ("abcdefghijklmnopqrstu", "abcdefghijklmnopqrst…"),
+    ("abcdefghijklmnopqrst", "abcdefghijklmnopqrst"),
+  )
+  supply("C {word}")
+  expect main() == 1
+  expect Log.lines == ["two-sticks: song.txt: \"{shown}\" isn't a note such as C, F#4 or Eb5."]
+}
+
 test "a missing file is refused" {
   run_as_written()
   Env.arguments = ["song.txt"]

@@ -299,6 +299,15 @@ test "a mistake in a typed tune is explained, until it's edited" {
   expect player.sees("Your tune 1")
 }
 
+// Finds text even if it's wrapped over several lines.
+fn Player.reads(edit self, text: Str) -> Bool { @screen().words().list().join(" ").contains(text) }
+
+test "a long bad word is cut short, so that its reason is on the screen" {
+  var player = Player.new()
+  player.press("t{"C D E F G A B ".repeat(40)}{"x".repeat(500)}\r")
+  expect player.reads("\"{"x".repeat(20)}…\" isn't a note such as C, F#4 or Eb5.")
+}
+
 test "a typed tune that's too quick at every tempo isn't offered" {
   var player = Player.new()
   player.press("tF#:1/12 D:1/12 F\r")
