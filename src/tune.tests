@@ -15,6 +15,14 @@ test "a word that isn't a note is named" {
   expect parse("C {word} D") fails :bad_word(named, :not_a_note) and named == word
 }
 
+test "a message shows the first 20 characters of its word, and says if there were more" {
+  character = each("x", "é", "e\u{301}", "音", "🇹🇹")
+  (count, problem) = (each(1..=45), each(Problem.all))
+  shown = if count > 20 { character.repeat(20) + "…" } else { character.repeat(count) }
+  expect ParseError.bad_word(character.repeat(count), problem).message()
+    == "\"{shown}\" {problem.message}."
+}
+
 test "a note has to be on the pan" {
   expect parse(each("B3", "Cb4", "A5", "C9")) fails :bad_word(_, :off_the_pan)
 }

@@ -2,6 +2,7 @@
 import extra/term_ui as ui
 import ./pan { Spot }
 import ./run { Press, Run }
+import ./tune { Problem }
 
 const escape = "\x1b"
 const down = "\x1b[B"
@@ -306,6 +307,36 @@ test "a long bad word is cut short, so that its reason is on the screen" {
   var player = Player.new()
   player.press("t{"C D E F G A B ".repeat(40)}{"x".repeat(500)}\r")
   expect player.reads("\"{"x".repeat(20)}…\" isn't a note such as C, F#4 or Eb5.")
+}
+
+// Some are wide, and some are made of several code points, or of hundreds.
+const odd_characters: List<Text> = [
+  "x",
+  "é",
+  "e\u{301}",
+  "音",
+  "🇹🇹",
+  "👩\u{200d}🎤",
+  "x" + "\u{301}".repeat(300),
+  "क" + "\u{93e}".repeat(300),
+  "\u{1100}".repeat(300),
+  "🥁\u{200d}".repeat(300),
+]
+
+test "the reason for refusing any word can be read, even below a tune that fills the input" {
+  set_time_limit(120s)
+  var start = Player.new()
+  start.press("t")
+  for character in odd_characters {
+    for count in [1, 18, 20, 21, 60] {
+      for (opening, problem) in [("", Problem.not_a_note), ("C:", Problem.bad_length)] {
+        var player = copy start
+        player.session.send_event(:paste("C D ".repeat(140) + opening + character.repeat(count)))
+        player.press("\r")
+        expect player.reads("\" {problem.message}.")
+      }
+    }
+  }
 }
 
 test "a typed tune that's too quick at every tempo isn't offered" {
