@@ -19,6 +19,7 @@
    No other strike does. One that's within 90 ms of an unclaimed note on its spot is always perfect.
 5. A stick never jumps. It moves one spot at a time, and each step takes time.
 6. The review shows the hands that I really used, beside ones that really work.
+7. When a word is refused, I can read why, on a terminal of 80 by 24.
 
 ## Other rules
 - A step takes 150 ms, and a stick is busy for 100 ms after a strike. Sticks don't move diagonally.
@@ -38,6 +39,8 @@
   the easy way even with each stick going straight to its notes.
 - A note's row in the lane is its row on the pan, or the nearest free one if two names would overlap.
 - A length is a whole number of twelfths of a beat, up to 64 beats.
+- A message shows a refused word of more than 20 characters as its first 20 and then `…`. A letter
+  with its accents is one character. If those 20 are somehow wider than a line, it shows fewer.
 - Each capital does what its small letter does, except while a tune is being typed, when letters are
   just text.
 - The game pauses itself at Ctrl-Z, if over a second passes between frames, or if the terminal is too

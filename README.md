@@ -77,7 +77,8 @@ program would panic.
 - That plans are found and are easy. For short, slow tunes they're compared with every choice of
   hands. The plans for generated tunes are played in the plain model, and each built-in tune is
   played by its keys at its fastest tempo.
-- Reading note lists, and timing notes from the tempo.
+- Reading note lists, and timing notes from the tempo. That the reason for refusing a word fits on
+  the screen.
 - That a demonstration follows the plan.
 - The review's rushed trips, its verdict, and its count of hands that agree.
 - All that's drawn: the sticks, the word that's shown for a strike, the numbers on the pan, the lane,

@@ -1,10 +1,17 @@
 // Tunes, and the note lists that they're written in, such as "C D E:2 - F#5:1/2".
+import unicode
 import ./pan { Spot }
 
 // Twelfths can hold both quarter beats and triplets.
 pub const ticks_per_beat = 12
 
 const max_beats = 64
+
+// A longer word is cut short in a message, or it could push the reason off the screen. One
+// character can be any width if it has enough marks, so the word is also kept to a line of the
+// screen.
+const max_shown_characters = 20
+const max_shown_columns = 74
 
 // `tick` is when the note is struck, counted from the start of the tune.
 pub data Note { spot: Spot, tick: Int }
@@ -23,8 +30,13 @@ pub type ParseError = no_notes | bad_word(Text, Problem)
 pub fn ParseError.message(self) -> Text {
   match self {
     :no_notes => "There are no notes."
-    :bad_word(word, problem) => "\"{word}\" {problem.message}."
+    :bad_word(word, problem) => "\"{shortened(word)}\" {problem.message}."
   }
+}
+
+fn shortened(word: Str) -> Text {
+  start = unicode.first_graphemes(word, max_shown_characters)
+  unicode.truncate(if start == word { word } else { "{start}…" }, max_shown_columns)
 }
 
 // Commas and bar lines separate notes, as spaces do.

@@ -324,7 +324,6 @@ const odd_characters: List<Text> = [
 ]
 
 test "the reason for refusing any word can be read, even below a tune that fills the input" {
-  set_time_limit(120s)
   var start = Player.new()
   start.press("t")
   for character in odd_characters {
