@@ -32,6 +32,16 @@ test "a length has to be a whole number of ticks, in range" {
   expect parse("C:{length}") fails :bad_word(_, :bad_length)
 }
 
+test "a length is read exactly" {
+  (length, tick) = each(("0.1/1.2", 1), ("1.5/2", 9), (".5", 6), ("2.", 24))
+  expect notes_of("C:{length} D") == [(:c4, 0), (:d4, tick)]
+}
+
+test "a length has only plain numbers, and isn't rounded" {
+  length = each("-1/-2", "+2", "1e1", "0.33", "1/0", ".", "1.00000000000000000001")
+  expect parse("C:{length}") fails :bad_word(_, :bad_length)
+}
+
 test "a list reads back as it was written" (first: Spot, rest: List<(u8, Spot)>) {
   var text = "{first.label}", tick = 0
   var expected: List<Note> = [Note { spot: first, tick }]
