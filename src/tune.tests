@@ -42,6 +42,67 @@ test "a length has only plain numbers, and isn't rounded" {
   expect parse("C:{length}") fails :bad_word(_, :bad_length)
 }
 
+// Returns none if the length is refused.
+fn ticks_of(length: Str) -> Int? {
+  notes = parse("C:{length} D").notes catch :bad_word(_, :bad_length) { return none }
+  notes[1].tick
+}
+
+// The value of a short number, in millionths.
+fn millionths(number: Str) -> Int? {
+  digits = number.bytes.filter(byte => byte.is_digit())
+  points = number.count(".")
+  if digits.is_empty() or points > 1 or digits.size + points != number.size { return none }
+  places = if number.find('.') is some(point) { number.size - point - 1 } else { 0 }
+  (try digits.to_int()) * 10.pow(6 - places)
+}
+
+// Tries each count of twelfths, to see if the length is exactly that.
+fn expected_ticks(length: Str) -> Int? {
+  parts = length.split('/').list()
+  if parts.size > 2 { return none }
+  above = try millionths(parts[0])
+  below = try millionths(parts.get(1) else "1")
+  if below == 0 { return none }
+  for ticks in 1..=768 {
+    if ticks * below == 12 * above { return ticks }
+  }
+
+  none
+}
+
+test "every short length is accepted just if it's a whole number of twelfths, up to 64 beats" {
+  var lengths: List<Text> = [""]
+  for _ in 0..5 {
+    lengths = lengths.flat_map(start => "012456./+-e".char_list().map(next => "{start}{next}"))
+    misread = lengths.filter(length => ticks_of(length) != expected_ticks(length))
+    expect misread == []
+  }
+}
+
+// Writes number / 10^places, with a digit or more before the point and `places` digits after it.
+fn with_point(number: Text, places: Int) -> Text {
+  digits = number.pad_start(places + 1, '0')
+  "{digits[..digits.size - places]}.{digits[digits.size - places..]}"
+}
+
+type Twelfths = Int where 0 <= it <= 800
+
+test "a length is exact, however many digits it has" (
+  ticks: Twelfths,
+  factor: u32,
+  zeros: u8,
+  places: u8,
+) {
+  scale = Int(factor) + 1
+  above = with_point("{ticks * scale}{"0".repeat(zeros)}", places)
+  below = with_point("{12 * scale}{"0".repeat(zeros)}", places)
+  expect ticks_of("{above}/{below}") == if 1 <= ticks <= 768 { ticks } else { none }
+
+  tiny = "{"0".repeat(20)}1"
+  expect ticks_of("{above}{tiny}/{below}") is none and ticks_of("{above}/{below}{tiny}") is none
+}
+
 test "a list reads back as it was written" (first: Spot, rest: List<(u8, Spot)>) {
   var text = "{first.label}", tick = 0
   var expected: List<Note> = [Note { spot: first, tick }]
