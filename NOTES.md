@@ -38,7 +38,9 @@
   no misses is judged on effort. The choice of hands is blamed only if it would take more effort than
   the easy way even with each stick going straight to its notes.
 - A note's row in the lane is its row on the pan, or the nearest free one if two names would overlap.
-- A length is a whole number of twelfths of a beat, up to 64 beats.
+- A length is one number, or two with `/` between them. A number has one or more digits, at most one
+  decimal point, and nothing else. A length is accepted just when its exact value is a whole number
+  of twelfths of a beat, from one twelfth to 64 beats.
 - A message shows a refused word of more than 20 characters as its first 20 and then `…`. A letter
   with its accents is one character. If those 20 are somehow wider than a line, it shows fewer.
 - Each capital does what its small letter does, except while a tune is being typed, when letters are

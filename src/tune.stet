@@ -1,4 +1,5 @@
 // Tunes, and the note lists that they're written in, such as "C D E:2 - F#5:1/2".
+import big { Nat }
 import unicode
 import ./pan { Spot }
 
@@ -86,12 +87,25 @@ fn parse_spot(name: [u8]) -> Spot {
   Spot.all.get((octave - 4) * 12 + natural + shift) else fail Problem.off_the_pan
 }
 
-// Reads a number of beats, such as 2, 1/2 or 1.5.
+// Reads a number of beats, such as 2, 1/2 or 1.5. It's exact, however many digits there are.
 fn parse_ticks(length: Str) -> Int? {
   (above, below) = length.cut('/')
-  beats = try above.to_float()
-  divisor = try (below else "1").to_float()
-  exact = beats * F64(ticks_per_beat) / divisor
-  if exact != exact.round() { return none }
-  exact.to_int(1, max_beats * ticks_per_beat)
+  (beats, beats_scale) = try parse_number(above)
+  (divisor, divisor_scale) = try parse_number(below else "1")
+  scaled_ticks = beats.mul(divisor_scale).mul(Nat.from_u64(ticks_per_beat))
+  division = try scaled_ticks.div_rem(divisor.mul(beats_scale))
+  ticks = try division.quotient.to_u64()
+  if division.remainder.is_zero() and 1 <= ticks <= max_beats * ticks_per_beat {
+    Int(ticks)
+  } else {
+    none
+  }
+}
+
+// Returns the number's digits, and the power of ten to divide them by. So 1.25 is (125, 100).
+fn parse_number(number: Str) -> (Nat, Nat)? {
+  (whole, after_point) = number.cut('.')
+  fraction = after_point else ""
+  digits = try Nat.parse_decimal(whole + fraction, max_digits: number.size)
+  (digits, Nat.from_u64(10).pow(fraction.size))
 }
