@@ -1,13 +1,7 @@
 # Notes
 
 ## Open questions
-- SPEC.md says that a note list is "supplied or typed". Supplied is taken to mean both the tunes
-  that come with the game and a file named on the command line.
-- It doesn't say what makes a choice of hands easy. Here that means few steps, and few trips that
-  have to be rushed.
-- It doesn't mention chords, so a tune has one note at a time.
-- Should the planner find every playable tempo, and the very easiest way? It's taken to need only a
-  workable, easy one. Moving a stick to clear a path, or keeping more drafts, would find a few more.
+None.
 
 ## Rules that must always hold
 1. If I'm offered a tempo, I can hit every note at it: the game has found a way, with the same
@@ -22,6 +16,10 @@
 7. When a word is refused, I can read why, on a terminal of 80 by 24.
 
 ## Other rules
+- The note lists that SPEC.md calls "supplied" are the built-in tunes and a file that's named on the
+  command line.
+- A tune has one note at a time.
+- A choice of hands is easy if it takes few steps, and few trips that have to be rushed.
 - A step takes 150 ms, and a stick is busy for 100 ms after a strike. Sticks don't move diagonally.
 - A busy stick remembers up to seven keys, and drops any more. A strike is judged when it lands, not
   when its key was pressed.
@@ -31,8 +29,9 @@
 - The sticks start on F5 and G5, four seconds before the tune.
 - The tempos that are tried are 30 to 240 beats a minute, in tens. A tune with no plan at any of them
   is refused, and for a file the program then exits with 1.
-- The planner never moves a stick just to clear a path, and doesn't try every route. So a player may
-  do better than it does, and a tempo that could be played may not be offered.
+- The planner has to find a workable, easy way, but not every playable tempo or the very easiest way.
+  It never moves a stick just to clear a path, and doesn't try every route. So a player may do better
+  than it does, and a tempo that could be played may not be offered.
 - Effort is the steps taken on the way to hits, even those before a stray, plus two for each rushed
   trip. A trip is rushed if it takes over half the time since that hand's last note. Only a run with
   no misses is judged on effort. The choice of hands is blamed only if it would take more effort than
