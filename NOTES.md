@@ -5,15 +5,17 @@ None.
 
 ## Rules that must always hold
 1. If I'm offered a tempo, I can hit every note at it: the game has found a way, with the same
-   sticks and keys that I have.
+   sticks and keys that I have. That goes for any passage too, from where my sticks start.
 2. One strike never claims more than one note, and no note is claimed twice. A strike is a stray only
    if there's no note that it could claim.
-3. My two sticks are never on the same spot, even while one of them is on its way.
+3. My two sticks are never on the same spot, at the start or while one of them is on its way.
 4. A strike on the right note at the right time always counts, unless that note is already claimed.
    No other strike does. One that's within 90 ms of an unclaimed note on its spot is always perfect.
 5. A stick never jumps. It moves one spot at a time, and each step takes time.
 6. The review shows the hands that I really used, beside ones that really work.
 7. When a word is refused, I can read why, on a terminal of 80 by 24.
+8. A passage's easy way gives each note the same hand and number of steps as the whole tune's easy
+   way does at that tempo.
 
 ## Other rules
 - The note lists that SPEC.md calls "supplied" are the built-in tunes and a file that's named on the
@@ -26,16 +28,17 @@ None.
 - A stick that's blocked forgets its waiting keys. A step into the rim is ignored. If both sticks
   are waiting to act at the same instant, the left goes first.
 - A stray is counted, and has no other cost.
-- The sticks start on F5 and G5, four seconds before the tune.
+- In a run from the menu, the sticks start on F5 and G5, four seconds before the tune.
 - The tempos that are tried are 30 to 240 beats a minute, in tens. A tune with no plan at any of them
   is refused, and for a file the program then exits with 1.
 - The planner has to find a workable, easy way, but not every playable tempo or the very easiest way.
   It never moves a stick just to clear a path, and doesn't try every route. So a player may do better
   than it does, and a tempo that could be played may not be offered.
 - Effort is the steps taken on the way to hits, even those before a stray, plus two for each rushed
-  trip. A trip is rushed if it takes over half the time since that hand's last note. Only a run with
-  no misses is judged on effort. The choice of hands is blamed only if it would take more effort than
-  the easy way even with each stick going straight to its notes.
+  trip. A trip is rushed if it takes over half the time since that hand's last note, or since the
+  start of the run if it's that hand's first. Only a run with no misses is judged on effort. The
+  choice of hands is blamed only if it would take more effort than the easy way even with each stick
+  going straight to its notes.
 - A note's row in the lane is its row on the pan, or the nearest free one if two names would overlap.
 - A length is one number, or two with `/` between them. A number has one or more digits, at most one
   decimal point, and nothing else. A length is accepted just when its exact value is a whole number
@@ -46,4 +49,21 @@ None.
   just text.
 - The game pauses itself at Ctrl-Z, if over a second passes between frames, or if the terminal is too
   small. While it's too small, Space and the sticks' keys do nothing.
-- Nothing is saved. A typed tune lasts until the program ends.
+- Nothing is saved. A typed tune, and each tune's passage, last until the program ends.
+- A passage is one or more notes in a row, counted from 1 without rests. At first it's the whole tune.
+  If `[` or `]` would put its ends out of order, it becomes the cursor's note alone.
+- The cursor starts on the passage's first note, but after a demonstration it's where it was. ↑ on the
+  top line and ↓ on the bottom line do nothing, and ↓ onto a line that's too short goes to its end.
+- After a run from the menu, or its retry, P in the review sets the passage from two notes before the
+  earliest miss to two after, within the tune. With no miss, or after a passage, it stays as it was.
+- A passage's run has only its notes. The first is due at 4000 ms, and the others are spaced as in the
+  whole tune. The lane's beat marks stay on the tune's beats, even if the passage starts between two.
+- In a passage, each stick starts on the last note that the whole tune's easy way gives it before the
+  passage, at the tempo being played, or on its usual spot if there's none.
+- A passage's run and its demonstration show the easy hand of each note that's numbered on the pan.
+  That's so even if the passage is the whole tune. A run from the menu has no hints.
+- Esc in a passage's run or its review goes to the choosing screen. A demonstration returns to the
+  screen that started it.
+- A tune and its passage share one picked tempo. `+` or `=` picks the next faster and `-` the next
+  slower, in the menu, the choosing screen and any review. A review still shows the run as it was
+  played, and its R, V and P use the picked tempo.
