@@ -6,10 +6,12 @@ import ./screens/menu
 import ./screens/review
 import ./screens/shortcut
 import ./screens/stage
+import ./screens/tempo
 
 // This runs again after every key or timer, so the screens change the state only inside handlers.
 pub fn show(edit app: App) {
   title = app.piece().title
+  picked_tempo = app.piece().offer().tempo
   match edit app.screen {
     :menu => menu.show(edit app)
     :composer => composer.show(edit app)
@@ -23,7 +25,8 @@ pub fn show(edit app: App) {
     }
     // None of a stick's keys does anything here, since the player may still be pressing them.
     :review(finished) => {
-      review.show(finished, title)
+      review.show(finished, title, picked_tempo)
+      tempo.handle_keys(edit app.piece())
       if shortcut.is_pressed('r') { app.play(ui.elapsed().ms()) }
       if shortcut.is_pressed('v') { app.demonstrate(ui.elapsed().ms()) }
     }

@@ -433,6 +433,8 @@ const all_keys: List<Text> = [
   "r",
   "t",
   "v",
+  "+",
+  "-",
 ]
 
 test "no keys, waits or sizes make it panic" (actions: List<Action>) {
@@ -482,4 +484,30 @@ test "the review of a long tune scrolls" {
   expect player.sees("0 of 61 hit") and not player.sees("G#5")
   player.press(down.repeat(20))
   expect player.sees("G#5")
+}
+
+test "in the menu, + or = picks the next faster tempo and - the next slower, up to either end" {
+  faster = each("+", "=")
+  var player = Player.new()
+  expect player.sees("‹  50 ›") and player.sees("+ = faster   - slower")
+  player.press(faster)
+  expect player.sees("‹  60 ›")
+  player.press("--")
+  expect player.sees("‹  40 ›")
+  player.press("---")
+  expect player.sees("‹  30 ›")
+  player.press(faster.repeat(30))
+  expect player.sees("‹ 140 ›")
+}
+
+test "a review keeps its own tempo when another is picked, and R and V use the picked one" {
+  (keys, picked) = each(("+", 40), ("==", 50), ("++-", 40), ("-", 30))
+  var player = in_review()
+  as_played = player.screen()
+  expect player.sees("+ = faster   - slower   Picked tempo: 30")
+  player.press(keys)
+  expect player.screen() == as_played.replace("Picked tempo: 30", "Picked tempo: {picked}")
+  expect player.sees("Your tune 1 at 30 beats a minute")
+  player.press(each("r", "v"))
+  expect player.sees("Your tune 1  {picked} beats a minute")
 }

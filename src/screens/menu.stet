@@ -4,6 +4,7 @@ import /src/app { App }
 import /src/piece { Piece }
 import ./palette
 import ./shortcut
+import ./tempo
 
 const columns = [
   ui.TableColumn { title: "Tune", width: :fill },
@@ -23,14 +24,18 @@ pub fn show(edit app: App) {
       ui.label(cell(app.pieces[row], column, row == app.selected), align: columns[column].align)
     })
 
-    ui.label(
-      "↑↓ tune   ←→ tempo   Enter play   v view easy way   t type notes   q quit",
-      style: palette.faint,
-    )
+    ui.column(() => {
+      ui.label(
+        "↑↓ tune   ←→ tempo   Enter play   v view easy way   t type notes   q quit",
+        style: palette.faint,
+      )
+      ui.label(tempo.help, style: palette.faint)
+    })
   })
 
   if ui.is_pressed(:left) { app.piece().slow_down() }
   if ui.is_pressed(:right) { app.piece().speed_up() }
+  tempo.handle_keys(edit app.piece())
   if ui.is_pressed(:enter) { app.play(ui.elapsed().ms()) }
   if shortcut.is_pressed('v') { app.demonstrate(ui.elapsed().ms()) }
   if shortcut.is_pressed('t') { app.screen = :composer }
@@ -38,11 +43,11 @@ pub fn show(edit app: App) {
 }
 
 fn cell(piece: Piece, column: Size, is_selected: Bool) -> Text {
-  tempo = "{piece.offer().tempo}".pad_start(3)
+  picked = "{piece.offer().tempo}".pad_start(3)
   match column {
     0 => piece.title
     1 => "{piece.offer().cues.size}"
-    2 => if is_selected { "‹ {tempo} ›" } else { "{tempo}  " }
+    2 => if is_selected { "‹ {picked} ›" } else { "{picked}  " }
     else => "{piece.fastest().tempo}"
   }
 }

@@ -3,13 +3,15 @@ import extra/term_ui as ui
 import extra/tui { Run, Style }
 import /src/app { Review }
 import /src/comparison { Trip, Way }
+import /src/offer { Tempo }
 import ./palette
+import ./tempo
 
 const margin = 2
 const heading_width = 6
 const note_width = 5
 
-pub fn show(review: Review, title: Str) {
+pub fn show(review: Review, title: Str, picked: Tempo) {
   comparison = review.comparison
   ui.column(gap: 1, padding: (margin, 1), () => {
     ui.column(() => {
@@ -32,6 +34,10 @@ pub fn show(review: Review, title: Str) {
         style: palette.faint,
       )
       ui.label("↑↓ scroll   r retry   v view the easy way   Esc menu", style: palette.faint)
+      ui.styled_text([
+        Run { text: "{tempo.help}   ", style: palette.faint },
+        Run { text: "Picked tempo: {picked}", style: palette.strong },
+      ])
     })
   })
 }
