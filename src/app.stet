@@ -20,13 +20,17 @@ pub fn Review.of(finished: Game) -> Review {
   // plan for the same notes, and has no misses.
   claim has_hands_of(result.comparison.played, finished.run.card)
   claim has_hands_of(result.comparison.easy, finished.offer.planned_card())
-  claim result.comparison.played == Way.of(finished.run.card)
+  claim result.comparison.played == Way.of(finished.run.card, finished.offer.start)
   claim every trip in result.comparison.easy.trips { trip is not none }
 
   card = finished.run.card
+  start = finished.offer.start
   Review {
     offer: copy finished.offer,
-    comparison: Comparison { played: Way.of(card), easy: Way.of(finished.offer.planned_card()) },
+    comparison: Comparison {
+      played: Way.of(card, start),
+      easy: Way.of(finished.offer.planned_card(), start),
+    },
     strays: card.strays,
   }
 }

@@ -1,7 +1,7 @@
 // Sets the player's choice of hands beside the easy one that the game worked out.
 import ./effort { Effort }
 import ./scorecard { Cue, Scorecard }
-import ./sticks { Hand }
+import ./sticks { Hand, Start }
 
 // The hand that played a note, and how it got there from its last note.
 pub data Trip { hand: Hand, steps: Int, is_rushed: Bool }
@@ -19,7 +19,7 @@ spec fn is_perfect(card: Scorecard, note: Int) -> Bool {
   card.hits.get(note) is some(some(hit)) and -90 <= hit.at - card.cues[note].at <= 90
 }
 
-pub fn Way.of(card: Scorecard) -> Way {
+pub fn Way.of(card: Scorecard, start: Start) -> Way {
   // Each note is shown with the hand that claimed it, and a miss as a miss.
   claim result.trips.size == card.hits.size
   claim every i in 0..card.hits.size { result.trips[i]?.hand == card.hits[i]?.hand }
@@ -29,7 +29,7 @@ pub fn Way.of(card: Scorecard) -> Way {
   claim result.effort.steps == card.hits.sum(hit => hit?.steps else 0)
   claim result.perfects == range_list(0, card.hits.size).count(i => is_perfect(card, i))
 
-  var way = Way {}, last_notes = Hand.all.map(hand => Cue { spot: hand.home, at: 0 })
+  var way = Way {}, last_notes = Hand.all.map(hand => Cue { spot: start.of(hand), at: 0 })
   for i, cue in card.cues {
     hit = card.hits[i] else {
       way.trips.push(none)

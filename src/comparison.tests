@@ -1,5 +1,6 @@
 import ./pan { Spot }
 import ./scorecard { Cue, Strike }
+import ./sticks { usual_start }
 
 // Plays notes that are a second apart, each with a hand and a number of steps, or not at all.
 fn way(trips: [(Hand, Int)?]) -> Way {
@@ -9,7 +10,7 @@ fn way(trips: [(Hand, Int)?]) -> Way {
     _ = card.record(Strike { hand, spot: :c4, at: card.cues[i].at, steps })
   }
 
-  Way.of(card)
+  Way.of(card, usual_start)
 }
 
 fn against_easy(trips: [(Hand, Int)?]) -> Comparison {
@@ -41,7 +42,8 @@ test "only a hit within 90 ms counts as perfect" {
   (off, perfects) = each((-91, 0), (-90, 1), (90, 1), (91, 0))
   var card = Scorecard.new([Cue { spot: :c4, at: 4000 }])
   _ = card.record(Strike { hand: :left, spot: :c4, at: 4000 + off, steps: 0 })
-  expect Way.of(card).hit_count() == 1 and Way.of(card).perfects == perfects
+  expect Way.of(card, usual_start).hit_count() == 1
+    and Way.of(card, usual_start).perfects == perfects
 }
 
 test "each trip is marked as rushed or not, and a miss doesn't use a hand's time" {
@@ -65,7 +67,14 @@ fn way_through(notes: [(Spot, Hand, Int)]) -> Way {
     places[Int(hand)] = spot
   }
 
-  Way.of(card)
+  Way.of(card, usual_start)
+}
+
+test "a hand's first trip is measured from where that stick started" {
+  var card = Scorecard.new([Cue { spot: :e4, at: 4000 }])
+  _ = card.record(Strike { hand: :left, spot: :e4, at: 4000, steps: 5 })
+  expect Way.of(card, usual_start).direct_effort.steps == 5
+  expect Way.of(card, Start { left: :a4, right: :c5 }).direct_effort.steps == 1
 }
 
 type Choice { spot: Spot, easy_hand: Hand, played_hand: Hand, detours: u8 }

@@ -22,7 +22,12 @@ pub type Game {
   claim every method { @run.follows_from(old @run) }
 
 pub fn Game.new(take chosen: Offer, performer: Performer, clock: Int) -> Game {
-  Game { performer, run: Run.new(chosen.cues), offer: chosen, last_clock: clock }
+  // The sticks are where the workable plan has them start.
+  claim every hand: Hand {
+    result.run.sticks.of(hand).spot == result.offer.start.of(hand)
+  }
+
+  Game { performer, run: Run.new(chosen.cues, chosen.start), offer: chosen, last_clock: clock }
 }
 
 // What the run's time will be at this reading of the clock, if it isn't paused.

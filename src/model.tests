@@ -19,11 +19,12 @@ pub data Model {
   hits: List<Strike?>,
   strays: Int = 0,
   now: Int = 0,
-  hands: [ModelHand; 2] = [ModelHand { spot: :f5 }, ModelHand { spot: :g5 }],
+  hands: [ModelHand; 2],
 }
 
-pub fn Model.new(cues: [Cue]) -> Model {
-  Model { cues: copy cues, hits: List<Strike?>.filled(cues.size, none) }
+pub fn Model.new(cues: [Cue], left: Spot = :f5, right: Spot = :g5) -> Model {
+  hands = [ModelHand { spot: left }, ModelHand { spot: right }]
+  Model { cues: copy cues, hits: List<Strike?>.filled(cues.size, none), hands }
 }
 
 pub fn Model.press(edit self, hand: Hand, command: Command) {

@@ -3,6 +3,7 @@
 import ./planner
 import ./run { Press, Run }
 import ./scorecard { Cue, Scorecard }
+import ./sticks { Start, usual_start }
 import ./tune { Tune, ticks_per_beat }
 
 // In beats per minute.
@@ -17,10 +18,11 @@ pub const lead_in_ms = 4000
 
 pub type Offer {
   pub readonly tempo: Tempo,
+  pub readonly start: Start,
   pub readonly cues: List<Cue>,
   pub readonly plan: List<Press>,
 }
-  claim is_workable(@cues, @plan)
+  claim is_workable(@start, @cues, @plan)
 
 // The offer has every note of the tune, in order.
 pub spec fn Offer.is_for(self, tune: Tune) -> Bool {
@@ -33,8 +35,8 @@ pub fn Offer.at_tempo(tune: Tune, tempo: Tempo) -> Offer? {
 
   cues = cues_for(tune, tempo)
   plan = try planner.find_plan(cues)
-  if not is_workable(cues, plan) { panic("the planner's plan misses a note") }
-  Offer { tempo, cues, plan }
+  if not is_workable(usual_start, cues, plan) { panic("the planner's plan misses a note") }
+  Offer { tempo, start: usual_start, cues, plan }
 }
 
 // How the run goes for someone who follows the plan.
@@ -46,7 +48,7 @@ pub fn Offer.planned_card(self) -> Scorecard {
     result.hits[i] is some(hit) and hit.spot == @cues[i].spot and hit.at == @cues[i].at
   }
 
-  rehearse(@cues, @plan)
+  rehearse(@start, @cues, @plan)
 }
 
 // Returns the offers from slowest to fastest.
@@ -72,15 +74,15 @@ fn cues_for(tune: Tune, tempo: Tempo) -> List<Cue> {
   })
 }
 
-fn rehearse(cues: [Cue], plan: [Press]) -> Scorecard {
-  var rehearsal = Run.new(copy cues)
+fn rehearse(start: Start, cues: [Cue], plan: [Press]) -> Scorecard {
+  var rehearsal = Run.new(copy cues, start)
   rehearsal.follow(plan, cues.last()?.at else 0)
   rehearsal.card
 }
 
 // Every note is struck at exactly its time, and nothing else is struck.
-fn is_workable(cues: [Cue], plan: [Press]) -> Bool {
-  card = rehearse(cues, plan)
+fn is_workable(start: Start, cues: [Cue], plan: [Press]) -> Bool {
+  card = rehearse(start, cues, plan)
   card.strays == 0
     and every i in 0..cues.size { card.hits[i] is some(hit) and hit.at == cues[i].at }
 }

@@ -24,16 +24,16 @@ test "the check refuses a plan that misses, is late, strays or runs into the oth
   cues = [Cue { spot: :d5, at: 4000 }]
   up = Press { at: 100, hand: :right, command: :step(:up) }
   strike = Press { at: 4000, hand: :right, command: :strike }
-  expect is_workable(cues, [up, strike])
+  expect is_workable(usual_start, cues, [up, strike])
 
-  expect not is_workable(cues, []) and not is_workable(cues, [strike])
-  expect not is_workable(cues, [Press { ..up, at: 3900 }, strike])
-  expect not is_workable(cues, [up, Press { ..strike, at: 3999 }])
-  expect not is_workable(cues, [up, Press { ..strike, at: 1000 }, strike])
+  expect not is_workable(usual_start, cues, []) and not is_workable(usual_start, cues, [strike])
+  expect not is_workable(usual_start, cues, [Press { ..up, at: 3900 }, strike])
+  expect not is_workable(usual_start, cues, [up, Press { ..strike, at: 3999 }])
+  expect not is_workable(usual_start, cues, [up, Press { ..strike, at: 1000 }, strike])
 
   commands: List<run.Command> = [:step(:up), :step(:right), :step(:right)]
   in_the_way = commands.map(command => Press { at: 1, hand: :left, command })
-  expect not is_workable(cues, in_the_way + [Press { ..up, at: 2000 }, strike])
+  expect not is_workable(usual_start, cues, in_the_way + [Press { ..up, at: 2000 }, strike])
 }
 
 // Half of the notes are near where the sticks start, so that they get in each other's way.

@@ -1,5 +1,6 @@
 import ./comparison { Way }
 import ./run { Run }
+import ./sticks { usual_start }
 
 fn evenly(spots: [Spot], gap: Int) -> List<Cue> {
   List.filled_by(spots.size, i => Cue { spot: spots[i], at: 4000 + i * gap })
@@ -118,5 +119,5 @@ test "with time for any trip, no choice of hands is easier, counting rushes" (
 
   plan = find_plan(cues) else panic("a slow tune can always be played")
   homes = [Cue { spot: :f5, at: 0 }, Cue { spot: :g5, at: 0 }]
-  expect Way.of(played(cues, plan).card).effort.total() == least_effort(homes, cues)
+  expect Way.of(played(cues, plan).card, usual_start).effort.total() == least_effort(homes, cues)
 }

@@ -2,7 +2,7 @@
 // player's keys and the game's own plans are both played here. Times are in milliseconds.
 import ./pan { Direction, Spot, lies_toward }
 import ./scorecard { Cue, Scorecard, Strike, Timing, fits }
-import ./sticks { Hand, Stick, Sticks }
+import ./sticks { Hand, Start, Stick, Sticks, usual_start }
 
 // A busy stick remembers enough keys to cross the pan and strike. Any more are dropped, or a key
 // that was held down would keep the stick busy long after it was let go.
@@ -88,11 +88,12 @@ pub spec fn Run.is_caught_up(self) -> Bool {
   }
 }
 
-pub fn Run.new(take cues: List<Cue>) -> Run {
+pub fn Run.new(take cues: List<Cue>, start: Start = usual_start) -> Run {
   claim result.card.cues == cues and result.card.hits.all(hit => hit is none)
   claim result.strikes() == 0 and result.now() == 0
+  claim result.sticks.left.spot == start.left and result.sticks.right.spot == start.right
 
-  Run { sticks: Sticks.new(), card: Scorecard.new(cues), hands: [HandState {}, HandState {}] }
+  Run { sticks: Sticks.new(start), card: Scorecard.new(cues), hands: [HandState {}, HandState {}] }
 }
 
 pub fn Run.now(self) -> Int { @sticks.now }

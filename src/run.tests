@@ -26,6 +26,14 @@ test "a blocked stick forgets the keys that were waiting" {
   expect run.feedback(:left) == Feedback { outcome: :blocked, at: 150 }
 }
 
+test "the sticks can start anywhere, and strike and block from there at once" {
+  var run = Run.new([Cue { spot: :a4, at: 0 }], Start { left: :a4, right: :e4 })
+  run.press(:right, :step(:down))
+  run.press(:left, :strike)
+  expect run.card.hits == [Strike { hand: :left, spot: :a4, at: 0, steps: 0 }]
+  expect run.sticks.right.spot == :e4 and run.feedback(:right)?.outcome == :blocked
+}
+
 test "a step into the rim costs nothing" {
   var run = run_of([(:f4, 150)])
   run.press_all(:left, [:step(:down), :step(:down), :strike])

@@ -15,6 +15,15 @@ pub fn Hand.other(self) -> Hand {
   if self is :left { :right } else { :left }
 }
 
+// The spots that the sticks are on when a run begins.
+pub data Start { left: Spot, right: Spot } where left != right
+
+pub const usual_start = Start { left: Hand.left.home, right: Hand.right.home }
+
+pub fn Start.of(self, hand: Hand) -> Spot {
+  if hand is :left { @left } else { @right }
+}
+
 // Until `free_at`, the stick is traveling from `from` to `spot`, or rebounding from a strike if
 // those are the same. After that it's resting on `spot`.
 pub data Stick { spot: Spot, from: Spot, free_at: Int = 0 }
@@ -49,10 +58,10 @@ spec fn is_fair_move(was: Stick, stick: Stick, now: Int) -> Bool {
 
 pub type StepResult = moved | at_the_rim | blocked
 
-pub fn Sticks.new() -> Sticks {
+pub fn Sticks.new(start: Start = usual_start) -> Sticks {
   Sticks {
-    left: Stick { spot: Hand.left.home, from: Hand.left.home },
-    right: Stick { spot: Hand.right.home, from: Hand.right.home },
+    left: Stick { spot: start.left, from: start.left },
+    right: Stick { spot: start.right, from: start.right },
   }
 }
 
