@@ -1,9 +1,11 @@
 // The tempos at which a tune is offered. The planner only proposes: a tempo is offered once its
 // plan has been played through under the game's own rules, and has hit every note.
+import ./pan { Spot }
+import ./passage { Passage }
 import ./planner
 import ./run { Press, Run }
 import ./scorecard { Cue, Scorecard }
-import ./sticks { Start, usual_start }
+import ./sticks { Hand, Start, usual_start }
 import ./tune { Tune, ticks_per_beat }
 
 // In beats per minute.
@@ -16,13 +18,21 @@ const tempo_step = 10
 // The time before the tune starts, to read its first notes and get the sticks there.
 pub const lead_in_ms = 4000
 
+// Where a passage lies in its tune. Each note is due `skipped_ms` sooner than in the whole tune.
+pub data Excerpt { passage: Passage, skipped_ms: Int }
+
+// A whole tune or a passage of one, with the easy way to play it.
 pub type Offer {
   pub readonly tempo: Tempo,
   pub readonly start: Start,
   pub readonly cues: List<Cue>,
   pub readonly plan: List<Press>,
+  // The hand that the plan uses for each note.
+  pub readonly hands: List<Hand>,
+  // This is none for a whole tune, as it's played from the menu.
+  pub readonly excerpt: Excerpt?,
 }
-  claim is_workable(@start, @cues, @plan)
+  claim is_flawless(rehearse(@start, @cues, @plan))
 
 // The offer has every note of the tune, in order.
 pub spec fn Offer.is_for(self, tune: Tune) -> Bool {
@@ -35,13 +45,47 @@ pub fn Offer.at_tempo(tune: Tune, tempo: Tempo) -> Offer? {
 
   cues = cues_for(tune, tempo)
   plan = try planner.find_plan(cues)
-  if not is_workable(usual_start, cues, plan) { panic("the planner's plan misses a note") }
-  Offer { tempo, start: usual_start, cues, plan }
+  Offer.checked(tempo, usual_start, cues, plan, none)
+}
+
+fn Offer.checked(
+  tempo: Tempo,
+  start: Start,
+  take cues: List<Cue>,
+  take plan: List<Press>,
+  excerpt: Excerpt?,
+) -> Offer {
+  card = rehearse(start, cues, plan)
+  if not is_flawless(card) { panic("the planner's plan misses a note") }
+  hands = card.hits.map(hit => hit?.hand else panic("every note was hit"))
+  Offer { tempo, start, cues, plan, hands, excerpt }
+}
+
+// The passage as it lies in this whole tune.
+pub fn Offer.for_passage(self, passage: Passage) -> Offer {
+  require @excerpt is none and passage.note_count == @cues.size
+
+  (first_at, last_at) = (@cues[passage.first].at, @cues[passage.last].at)
+  skipped_ms = first_at - lead_in_ms
+  cues = @cues[passage.first..=passage.last].map(cue => Cue { ..cue, at: cue.at - skipped_ms })
+  start = Start {
+    left: @spot_before(passage.first, :left),
+    right: @spot_before(passage.first, :right),
+  }
+
+  plan = planner.cut_plan(@plan, first_at, last_at, skipped_ms)
+  Offer.checked(@tempo, start, cues, plan, Excerpt { passage, skipped_ms })
+}
+
+// The last spot that a hand plays before this note, or where it started if there's none.
+fn Offer.spot_before(self, note: Size, hand: Hand) -> Spot {
+  played = @hands[..note].find_last_where(used => used == hand) else return @start.of(hand)
+  @cues[played].spot
 }
 
 // How the run goes for someone who follows the plan.
 pub fn Offer.planned_card(self) -> Scorecard {
-  // This says in its own words what `is_workable` has to check, so that the check can't be
+  // This says in its own words what `is_flawless` has to check, so that the check can't be
   // loosened.
   claim result.cues == @cues and result.strays == 0
   claim every i in 0..@cues.size {
@@ -81,8 +125,7 @@ fn rehearse(start: Start, cues: [Cue], plan: [Press]) -> Scorecard {
 }
 
 // Every note is struck at exactly its time, and nothing else is struck.
-fn is_workable(start: Start, cues: [Cue], plan: [Press]) -> Bool {
-  card = rehearse(start, cues, plan)
+fn is_flawless(card: Scorecard) -> Bool {
   card.strays == 0
-    and every i in 0..cues.size { card.hits[i] is some(hit) and hit.at == cues[i].at }
+    and every i in 0..card.cues.size { card.hits[i] is some(hit) and hit.at == card.cues[i].at }
 }

@@ -1,6 +1,7 @@
 import sim
 import ./model { Model }
-import ./pan { Spot }
+import ./scorecard { Strike }
+import ./songs { Song }
 
 fn tempos_for(notes: Str) -> List<Int> {
   offers_for(tune.parse(notes)).map(offer => Int(offer.tempo))
@@ -20,44 +21,119 @@ test "a tune can be too quick at every tempo" {
   expect tempos_for("F#4:1/12 D4:1/12 F4").is_empty()
 }
 
+fn is_workable(cues: [Cue], plan: [Press]) -> Bool {
+  is_flawless(rehearse(usual_start, cues, plan))
+}
+
 test "the check refuses a plan that misses, is late, strays or runs into the other stick" {
   cues = [Cue { spot: :d5, at: 4000 }]
   up = Press { at: 100, hand: :right, command: :step(:up) }
   strike = Press { at: 4000, hand: :right, command: :strike }
-  expect is_workable(usual_start, cues, [up, strike])
+  expect is_workable(cues, [up, strike])
 
-  expect not is_workable(usual_start, cues, []) and not is_workable(usual_start, cues, [strike])
-  expect not is_workable(usual_start, cues, [Press { ..up, at: 3900 }, strike])
-  expect not is_workable(usual_start, cues, [up, Press { ..strike, at: 3999 }])
-  expect not is_workable(usual_start, cues, [up, Press { ..strike, at: 1000 }, strike])
+  expect not is_workable(cues, []) and not is_workable(cues, [strike])
+  expect not is_workable(cues, [Press { ..up, at: 3900 }, strike])
+  expect not is_workable(cues, [up, Press { ..strike, at: 3999 }])
+  expect not is_workable(cues, [up, Press { ..strike, at: 1000 }, strike])
 
   commands: List<run.Command> = [:step(:up), :step(:right), :step(:right)]
   in_the_way = commands.map(command => Press { at: 1, hand: :left, command })
-  expect not is_workable(usual_start, cues, in_the_way + [Press { ..up, at: 2000 }, strike])
+  expect not is_workable(cues, in_the_way + [Press { ..up, at: 2000 }, strike])
 }
 
 // Half of the notes are near where the sticks start, so that they get in each other's way.
-fn any_tune(size: Int) -> Tune {
+fn any_tune(size: Int, twelfths: [Int] = [1, 2, 3, 4, 6, 9, 12]) -> Tune {
   crowded: List<Spot> = [:f5, :c5, :g5, :d_sharp5, :g_sharp5, :d5]
   var text = ""
   for _ in 0..size {
     spot = if Sim.below(2) == 0 { sim.one_of(crowded) } else { sim.one_of(Spot.all) }
-    text.add("{spot.label}:{sim.one_of([1, 2, 3, 4, 6, 9, 12])}/12 ")
+    text.add("{spot.label}:{sim.one_of(twelfths)}/12 ")
   }
 
   tune.parse(text)
 }
 
-test "the plan for a tune's fastest tempo hits every note in the plain model too" (size: u8) {
-  offers = offers_for(any_tune(1 + size % 10))
-  fastest = offers.last() else return
-  var model = Model.new(fastest.cues)
-  for press in fastest.plan {
+// Plays the offer's plan in the plain model, where it has to hit each note on the dot.
+fn modeled(offer: Offer) -> Model {
+  var model = Model.new(offer.cues, offer.start.left, offer.start.right)
+  for press in offer.plan {
     model.wait(press.at - model.now)
     expect model.now == press.at
     model.press(press.hand, press.command)
   }
 
-  expect model.hits.map(hit => hit?.at else -1) == fastest.cues.map(cue => cue.at)
+  expect model.hits.map(hit => hit?.at else -1) == offer.cues.map(cue => cue.at)
   expect model.strays == 0
+  model
+}
+
+test "the plan for a tune's fastest tempo hits every note in the plain model too" (size: u8) {
+  offers = offers_for(any_tune(1 + size % 10))
+  fastest = offers.last() else return
+  _ = modeled(fastest)
+}
+
+// The notes are counted from 1.
+fn passage_of(notes: Str, tempo: Tempo, first: Size, last: Size) -> Offer {
+  whole = Offer.at_tempo(tune.parse(notes), tempo) else panic("that tempo isn't offered")
+  whole.for_passage(Passage { first: first - 1, last: last - 1, note_count: whole.cues.size })
+}
+
+test "a passage's times and starting spots are those of its tempo" {
+  (tempo, start, times) = each(
+    (50, Start { left: :a4, right: :c5 }, [4000, 5200, 7000, 7600, 8800, 11_200]),
+    (60, Start { left: :c5, right: :b4 }, [4000, 5000, 6500, 7000, 8000, 10_000]),
+  )
+  offer = passage_of(Song.greensleeves.notes, tempo, 13, 18)
+  expect offer.cues.map(cue => cue.spot.label).join(" ") == "A4 A4 G#4 A4 B4 G#4"
+  expect offer.cues.map(cue => cue.at) == times and offer.start == start
+}
+
+test "a passage's first note is due at 4000, even after a rest" {
+  expect passage_of("-:3 C - E", 60, 1, 2).cues.map(cue => cue.at) == [4000, 6000]
+}
+
+test "steps that the whole tune takes long before a passage are taken in its lead-in" {
+  offer = passage_of("C:64 E", 60, 2, 2)
+  expect offer.start == Start { left: :c4, right: :g5 }
+  expect modeled(offer).hits == [Strike { hand: :right, spot: :e4, at: 4000, steps: 3 }]
+}
+
+// Works out each passage from the whole tune's hits, as NOTES.md describes it.
+fn check_every_passage(whole: Offer) {
+  hits = whole.planned_card().hits.filter_map(hit => hit)
+  var spots = [Spot.f5, Spot.g5]
+  for first, opening in hits {
+    for last in first..hits.size {
+      offer = whole.for_passage(Passage { first, last, note_count: hits.size })
+      expected = hits[first..=last].map(hit => Strike { ..hit, at: hit.at - opening.at + 4000 })
+      expect offer.planned_card().hits.filter_map(hit => hit) == expected
+      expect offer.hands == expected.map(hit => hit.hand)
+      expect [offer.start.left, offer.start.right] == spots
+    }
+
+    spots[Int(opening.hand)] = opening.spot
+  }
+}
+
+test "every passage of every song, at every tempo, has the whole tune's hands and steps" {
+  set_time_limit(120s)
+  for whole in offers_for(tune.parse(each(Song.all).notes)) { check_every_passage(whole) }
+}
+
+// The long notes outlast the lead-in, so that the sticks set off in time that a passage skips.
+const short_and_long = [1, 2, 3, 4, 6, 12, 24, 96, 200]
+
+test "every passage of any tune, at every tempo, has the whole tune's hands and steps" (size: u8) {
+  set_time_limit(120s)
+  for whole in offers_for(any_tune(2 + size % 7, short_and_long)) { check_every_passage(whole) }
+}
+
+test "a passage's plan hits every note in the plain model too" (size: u8) {
+  set_time_limit(120s)
+  whole = offers_for(any_tune(2 + size % 7, short_and_long)).last() else return
+  first = Sim.below(whole.cues.size)
+  last = first + Sim.below(whole.cues.size - first)
+  offer = whole.for_passage(Passage { first, last, note_count: whole.cues.size })
+  expect modeled(offer).hits == offer.planned_card().hits
 }
