@@ -36,7 +36,13 @@ pub fn Review.of(finished: Game) -> Review {
 }
 
 // A demonstration holds the review that it was started from, to go back to.
-pub type Screen = menu | composer | stage(Game) | review(Review) | demonstration(Game, Review?)
+pub type Screen =
+  | menu
+  | composer
+  | chooser(cursor: Size)
+  | stage(Game)
+  | review(Review)
+  | demonstration(Game, Review?)
 
 pub data App {
   pieces: List<Piece>,
@@ -66,6 +72,8 @@ pub fn App.demonstrate(edit self, clock: Int) {
   interrupted: Review? = if @screen is :review(shown) { shown } else { none }
   @screen = :demonstration(Game.new(@piece().offer(), :demonstration, clock), interrupted)
 }
+
+pub fn App.choose_passage(edit self) { @screen = :chooser(@piece().passage.first) }
 
 pub fn App.go_back(edit self) {
   @screen = if @screen is :demonstration(_, some(interrupted)) {

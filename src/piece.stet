@@ -1,9 +1,15 @@
-// A tune on the menu, with the tempos that it's offered at.
+// A tune on the menu, with the tempos that it's offered at and the passage that's chosen for
+// practice.
 import ./offer { Offer, slowest_tempo }
+import ./passage { Passage }
 import ./tune
 
-pub type Piece { pub readonly title: Text, pub readonly offers: Frozen<List<Offer>>, chosen: Size }
-  where chosen < offers.size
+pub type Piece {
+  pub readonly title: Text,
+  pub readonly offers: Frozen<List<Offer>>,
+  chosen: Size,
+  pub readonly passage: Passage,
+} where chosen < offers.size
 
 pub type Unplayable { pub message: Text }
 
@@ -22,12 +28,23 @@ pub fn Piece.new(title: Str, notes: Str) -> Piece {
   }
 
   // The fastest tempo takes a machine's fingers, so a piece starts well below it.
-  Piece { title, chosen: (offers.size - 1) / 4, offers: Frozen.of(offers) }
+  Piece {
+    title,
+    chosen: (offers.size - 1) / 4,
+    offers: Frozen.of(offers),
+    passage: Passage.whole(parsed.notes.size),
+  }
 }
 
 pub fn Piece.offer(self) -> read Offer { @offers[@chosen] }
 
 pub fn Piece.fastest(self) -> read Offer { @offers[@offers.size - 1] }
+
+pub fn Piece.choose(edit self, passage: Passage) {
+  require passage.note_count == @passage.note_count
+
+  @passage = passage
+}
 
 pub fn Piece.speed_up(edit self) {
   if @chosen + 1 < @offers.size { @chosen += 1 }

@@ -1,6 +1,7 @@
 // Chooses the screen to show, and moves between screens.
 import extra/term_ui as ui
 import ./app { App, Review }
+import ./screens/chooser
 import ./screens/composer
 import ./screens/menu
 import ./screens/review
@@ -15,6 +16,7 @@ pub fn show(edit app: App) {
   match edit app.screen {
     :menu => menu.show(edit app)
     :composer => composer.show(edit app)
+    :chooser(cursor) => chooser.show(edit app.pieces[app.selected], edit cursor)
     :stage(game) => {
       stage.show(edit game, title)
       if game.run.is_over() { app.screen = :review(Review.of(game)) }
@@ -27,6 +29,7 @@ pub fn show(edit app: App) {
     :review(finished) => {
       review.show(finished, title, picked_tempo)
       tempo.handle_keys(edit app.piece())
+      if shortcut.is_pressed('p') { app.choose_passage() }
       if shortcut.is_pressed('r') { app.play(ui.elapsed().ms()) }
       if shortcut.is_pressed('v') { app.demonstrate(ui.elapsed().ms()) }
     }

@@ -1,13 +1,17 @@
 // These tests press keys and read the screen, with no terminal.
 import extra/term_ui as ui
 import ./pan { Spot }
+import ./piece { Piece }
 import ./run { Press, Run }
 import ./tune { Problem }
 
 const escape = "\x1b"
+const up = "\x1b[A"
 const down = "\x1b[B"
 const right = "\x1b[C"
 const left = "\x1b[D"
+const home = "\x1b[H"
+const end = "\x1b[F"
 
 type Player { app: App, session: ui.Session }
 
@@ -388,6 +392,12 @@ fn in_review() -> Player {
   player
 }
 
+fn in_chooser() -> Player {
+  var player = Player.new()
+  player.press("p")
+  player
+}
+
 test "R and V work in a review with Caps Lock on" {
   (key, footer) = each(("R", "Space pause   Esc back"), ("V", "The game is playing the easy way"))
   var player = in_review()
@@ -397,7 +407,7 @@ test "R and V work in a review with Caps Lock on" {
 }
 
 test "each capital does what its small letter does, on every screen but the one for typing" {
-  var start = each(Player.new(), on_stage(), in_review())
+  var start = each(Player.new(), on_stage(), in_review(), in_chooser())
   start.press(each("", "v"))  // From the menu or a review, v starts a demonstration.
   for letter in "abcdefghijklmnopqrstuvwxyz".chars {
     var small = copy start, capital = copy start
@@ -435,6 +445,12 @@ const all_keys: List<Text> = [
   "v",
   "+",
   "-",
+  "p",
+  "[",
+  "]",
+  up,
+  home,
+  end,
 ]
 
 test "no keys, waits or sizes make it panic" (actions: List<Action>) {
@@ -510,4 +526,130 @@ test "a review keeps its own tempo when another is picked, and R and V use the p
   expect player.sees("Your tune 1 at 30 beats a minute")
   player.press(each("r", "v"))
   expect player.sees("Your tune 1  {picked} beats a minute")
+}
+
+// On the choosing screen, marks the notes from `first` to `last`, which are counted from 1.
+fn Player.choose(edit self, first: Int, last: Int) {
+  @press("{home}{right.repeat(first - 1)}[{right.repeat(last - first)}]")
+}
+
+// Greensleeves starts at 50 beats a minute.
+fn choosing_greensleeves() -> Player {
+  var player = Player.new()
+  player.press(down.repeat(5) + "p")
+  player
+}
+
+test "the choosing screen shows the notes with their easy hands, and marks the passage" {
+  var player = choosing_greensleeves()
+  expect player.sees("Notes 1 to 37 of 37 at 50 beats a minute") and player.sees("›A4‹  C5")
+  player.press(right.repeat(12) + "[" + right.repeat(5) + "]")
+  expect player.sees("Notes 13 to 18 of 37") and player.sees("The cursor is on note 18.")
+  expect player.screen().lines()[5..11] == [
+    "   A4   C5   D5   E5   F5   E5   D5   B4   G4   A4   B4   C5   A4   A4   G#4",
+    "   R    L    R    R    L    R    L    R    L    L    R    R    L    L    R",
+    "                                                              ━━━━━━━━━━━━━━━",
+    "   A4   B4  ›G#4‹ E4   A4   C5   D5   E5   F5   E5   D5   B4   G4   A4   B4",
+    "   L    L    R    L    L    R    L    L    R    L    R    L    R    R    L",
+    "  ━━━━━━━━━━━━━━━",
+  ]
+  expect player.sees("[ first note   ] last note") and player.sees("Esc menu")
+}
+
+test "the choosing screen shares the menu's tempo, and shows that tempo's hands" {
+  var player = choosing_greensleeves()
+  player.press(each("+", "=", "++-"))
+  expect player.sees("at 60 beats a minute") and player.screen().lines()[6].ends_with("R    R    L")
+  player.press("+".repeat(7))
+  expect player.sees("at 120 beats a minute")
+  player.press(escape)
+  expect player.sees("‹ 120 ›")
+}
+
+test "the cursor moves by a note, by a line or to an end, and never leaves the tune" {
+  (keys, note) = each(
+    (left, 1),
+    (right + up, 2),
+    (down + left, 15),
+    (down + down + right + up, 17),
+    (down + left + down + down, 37),
+    (down.repeat(3), 31),
+    (end + right, 37),
+    (end + home, 1),
+  )
+  var player = Player.new()
+  player.press("{down.repeat(5)}p{keys}")
+  expect player.sees("The cursor is on note {note}.")
+}
+
+test "ends that would be out of order leave one note, and each tune remembers its passage" {
+  var player = in_chooser()
+  player.choose(6, 10)
+  expect player.sees("Notes 6 to 10 of 17")
+  player.press(right.repeat(2) + "[")
+  expect player.sees("Note 12 of 17")
+  player.press(left.repeat(9) + "]")
+  expect player.sees("Note 3 of 17")
+  player.press(end + right)
+  expect player.sees("The cursor is on note 17.")
+  player.press(escape)
+  player.press(down + down + "p")
+  expect player.sees("Ode to Joy") and player.sees("Notes 1 to 30 of 30")
+  player.press(escape)
+  player.press(up + up + "p")
+  expect player.sees("Note 3 of 17") and player.sees("The cursor is on note 3.")
+}
+
+test "rests aren't counted" {
+  var player = Player.new()
+  player.press("t- C - - E -\rp{end}[")
+  expect player.sees("Note 2 of 2") and player.sees("›E4‹")
+}
+
+// Expects to see the cursor's note, with its hand and its mark below, and its number.
+fn Player.expect_cursor(edit self) {
+  :chooser(cursor) = @app.screen else panic("no passage is being chosen")
+  lines = @screen().lines().map(line => line.pad_end(200).char_list())
+  row = lines.find_where(line => line.has('›') and not line.has(':')) else panic("it's hidden")
+  column = lines[row].find('›') else panic("this row has the cursor")
+  expect @sees("›{@app.piece().offer().cues[cursor].spot.label}‹")
+  expect "{lines[row + 1][column + 1]}" == @app.piece().offer().hands[cursor].letter
+  expect (lines[row + 2][column] == '━') == @app.piece().passage.has(cursor)
+  expect @sees("The cursor is on note {cursor + 1}.")
+}
+
+fn choosing_long_tune() -> Player {
+  var player = Player.new()
+  player.app.add(Piece.new("Long", "C G#5 E ".repeat(40)))
+  player.press("p")
+  player
+}
+
+test "the cursor of a long tune is in view when the screen opens, or is resized" {
+  var player = choosing_long_tune()
+  player.choose(100, 110)
+  player.press(escape)
+  player.press("p")
+  expect player.sees("The cursor is on note 100.")
+  for size in [(80, 24), (150, 40), (80, 24), (40, 16)] {
+    player.session.resize(size)
+    player.expect_cursor()
+  }
+}
+
+test "the cursor and its number stay in view" (choices: List<u8>) {
+  set_time_limit(120s)
+  keys = [up, down, down, down.repeat(4), left, right, home, end, "[", "]", "+", "-"]
+  var player = choosing_long_tune()
+  for choice in choices.first_items(12) {
+    player.press(keys[choice % keys.size])
+    player.expect_cursor()
+  }
+}
+
+test "P in a review opens the choosing screen, at the picked tempo" {
+  var player = in_review()
+  expect player.sees("p practise")
+  player.press("+p")
+  expect player.sees("Note 1 of 1 at 40 beats a minute")
 }

@@ -29,7 +29,7 @@ pub fn show(edit app: App) {
         "↑↓ tune   ←→ tempo   Enter play   v view easy way   t type notes   q quit",
         style: palette.faint,
       )
-      ui.label(tempo.help, style: palette.faint)
+      ui.label("{tempo.help}   p practise a passage", style: palette.faint)
     })
   })
 
@@ -38,6 +38,7 @@ pub fn show(edit app: App) {
   tempo.handle_keys(edit app.piece())
   if ui.is_pressed(:enter) { app.play(ui.elapsed().ms()) }
   if shortcut.is_pressed('v') { app.demonstrate(ui.elapsed().ms()) }
+  if shortcut.is_pressed('p') { app.choose_passage() }
   if shortcut.is_pressed('t') { app.screen = :composer }
   if shortcut.is_pressed('q') { ui.quit() }
 }

@@ -33,7 +33,10 @@ pub fn show(review: Review, title: Str, picked: Tempo) {
         "L2: left hand, two steps   !: rushed   ≠: not the easy way's hand",
         style: palette.faint,
       )
-      ui.label("↑↓ scroll   r retry   v view the easy way   Esc menu", style: palette.faint)
+      ui.label(
+        "↑↓ scroll   r retry   v view the easy way   p practise   Esc menu",
+        style: palette.faint,
+      )
       ui.styled_text([
         Run { text: "{tempo.help}   ", style: palette.faint },
         Run { text: "Picked tempo: {picked}", style: palette.strong },

@@ -1,0 +1,56 @@
+// The screen on which the player chooses a passage to practise.
+import extra/term_ui as ui
+import extra/tui { Run }
+import /src/piece { Piece }
+import ./palette
+import ./tempo
+
+const note_width = 5
+
+const help: List<Text> = [
+  "› ‹: the cursor   L, R: the easy hand   ━: the passage",
+  "←→ note   ↑↓ line   Home End the tune's ends   [ first note   ] last note",
+  "{tempo.help}   Esc menu",
+]
+
+pub fn show(edit piece: Piece, edit cursor: Size) {
+  ui.column(gap: 1, padding: (2, 1), () => {
+    ui.column(() => {
+      ui.label(piece.title, style: palette.strong)
+      ui.styled_text([
+        Run { text: piece.passage.name(), style: palette.bright },
+        Run { text: " at {piece.offer().tempo} beats a minute", style: palette.plain },
+      ])
+      ui.label("The cursor is on note {cursor + 1}.")
+    })
+
+    ui.with_size((columns, _) => {
+      // One column is left for the scrollbar.
+      per_line = max((columns - 1) / note_width, 1)
+      cursor = ui.grid("passage", piece.offer().cues.size, cursor, per_line, gap: 0, note => {
+        draw_note(piece, note, note == cursor)
+      })
+    })
+
+    ui.column(() => for line in help { ui.label(line, style: palette.faint) })
+  })
+
+  if ui.is_pressed(:char('[')) { piece.choose(piece.passage.with_first(cursor)) }
+  if ui.is_pressed(:char(']')) { piece.choose(piece.passage.with_last(cursor)) }
+  tempo.handle_keys(edit piece)
+}
+
+// The cursor and the passage have marks of their own, so that neither depends on color.
+fn draw_note(piece: Piece, note: Size, has_cursor: Bool) {
+  name = piece.offer().cues[note].spot.label
+  hand = piece.offer().hands[note]
+  is_chosen = piece.passage.has(note)
+  ui.column(() => {
+    ui.label(
+      if has_cursor { "›{name}‹" } else { " {name}" },
+      style: if is_chosen { palette.bright } else { palette.plain },
+    )
+    ui.label(" {hand.letter}", style: palette.of_hand(hand))
+    ui.label(if is_chosen { "━".repeat(note_width) } else { "" }, style: palette.bright)
+  })
+}
