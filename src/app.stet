@@ -35,14 +35,14 @@ pub fn Review.of(finished: Game) -> Review {
   }
 }
 
-// A demonstration holds the review that it was started from, to go back to.
+// A demonstration holds the screen that it was started from, to go back to.
 pub type Screen =
   | menu
   | composer
   | chooser(cursor: Size)
   | stage(Game)
   | review(Review)
-  | demonstration(Game, Review?)
+  | demonstration(Game, Screen)
 
 pub data App {
   pieces: List<Piece>,
@@ -64,22 +64,38 @@ pub fn App.new() -> App {
 
 pub fn App.piece(self) -> edit Piece { @pieces[@selected] }
 
+// Whether the screen is about a passage, and not the whole tune as it's played from the menu.
+fn App.is_practising(self) -> Bool {
+  match @screen {
+    :menu | :composer => false
+    :chooser(_) => true
+    :stage(game) | :demonstration(game, _) => game.offer.excerpt is not none
+    :review(shown) => shown.offer.excerpt is not none
+  }
+}
+
+// What this screen would play, at the picked tempo.
+fn App.picked_offer(self) -> Offer {
+  whole = @piece().offer()
+  if @is_practising() { whole.for_passage(@piece().passage) } else { whole }
+}
+
 pub fn App.play(edit self, clock: Int) {
-  @screen = :stage(Game.new(@piece().offer(), :player, clock))
+  @screen = :stage(Game.new(@picked_offer(), :player, clock))
 }
 
 pub fn App.demonstrate(edit self, clock: Int) {
-  interrupted: Review? = if @screen is :review(shown) { shown } else { none }
-  @screen = :demonstration(Game.new(@piece().offer(), :demonstration, clock), interrupted)
+  shown = Game.new(@picked_offer(), :demonstration, clock)
+  @screen = :demonstration(shown, replace(edit @screen, :menu))
 }
 
 pub fn App.choose_passage(edit self) { @screen = :chooser(@piece().passage.first) }
 
 pub fn App.go_back(edit self) {
-  @screen = if @screen is :demonstration(_, some(interrupted)) {
-    :review(interrupted)
-  } else {
-    :menu
+  match @screen {
+    :demonstration(_, interrupted) => @screen = interrupted
+    :stage(_) | :review(_) if @is_practising() => @choose_passage()
+    :menu | :composer | :chooser(_) | :stage(_) | :review(_) => @screen = :menu
   }
 }
 

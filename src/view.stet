@@ -16,7 +16,11 @@ pub fn show(edit app: App) {
   match edit app.screen {
     :menu => menu.show(edit app)
     :composer => composer.show(edit app)
-    :chooser(cursor) => chooser.show(edit app.pieces[app.selected], edit cursor)
+    :chooser(cursor) => {
+      chooser.show(edit app.pieces[app.selected], edit cursor)
+      if ui.is_pressed(:enter) { app.play(ui.elapsed().ms()) }
+      if shortcut.is_pressed('v') { app.demonstrate(ui.elapsed().ms()) }
+    }
     :stage(game) => {
       stage.show(edit game, title)
       if game.run.is_over() { app.screen = :review(Review.of(game)) }

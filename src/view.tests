@@ -1,8 +1,10 @@
 // These tests press keys and read the screen, with no terminal.
 import extra/term_ui as ui
+import ./game { Game }
 import ./pan { Spot }
 import ./piece { Piece }
 import ./run { Press, Run }
+import ./scorecard { Strike }
 import ./tune { Problem }
 
 const escape = "\x1b"
@@ -40,12 +42,14 @@ fn Player.wait(edit self, ms: Int) {
   }
 }
 
-fn Player.run(self) -> Run {
+fn Player.game(self) -> Game {
   match @app.screen {
-    :stage(game) | :demonstration(game, _) => game.run
+    :stage(game) | :demonstration(game, _) => game
     else => panic("no tune is being played")
   }
 }
+
+fn Player.run(self) -> Run { @game().run }
 
 // The first tune is Hot Cross Buns, whose first note is an E4 at four seconds.
 fn on_stage() -> Player {
@@ -216,10 +220,10 @@ fn key_for(press: Press) -> Text {
   keys[at..at + 1]
 }
 
-// Starts the selected tune, and types the keys of the game's plan, each at its time.
+// Starts the selected tune or passage, and types the keys of the game's plan, each at its time.
 fn Player.play_the_plan(edit self) {
   @press("\r")
-  plan = copy @app.piece().offer().plan
+  plan = @game().offer.plan
   for press in plan {
     @wait(press.at - @run().now())
     @press(key_for(press))
@@ -652,4 +656,185 @@ test "P in a review opens the choosing screen, at the picked tempo" {
   expect player.sees("p practise")
   player.press("+p")
   expect player.sees("Note 1 of 1 at 40 beats a minute")
+}
+
+fn Player.spots(self) -> (Spot, Spot) { (@run().sticks.left.spot, @run().sticks.right.spot) }
+
+fn Player.due_times(self) -> List<Int> { @run().card.cues.map(cue => cue.at) }
+
+fn Player.press_at(edit self, time: Int, keys: Str) {
+  @wait(time - @run().now())
+  @press(keys)
+}
+
+// Lets the run end, with no more keys.
+fn Player.finish(edit self) {
+  last_due = @due_times().last() else panic("a run has notes")
+  @wait(last_due + 1500 - @run().now())
+}
+
+test "a passage is played as it lies in the tune, reviewed, and then played faster" {
+  var player = choosing_greensleeves()
+  player.choose(13, 18)
+  player.press("\r")
+  expect player.sees("Notes 13 to 18 of 37") and player.sees("0 of 6 hit")
+  expect player.spots() == (:a4, :c5)
+  expect player.due_times() == [4000, 5200, 7000, 7600, 8800, 11_200]
+
+  player.press_at(500, "JJII")
+  player.press_at(4000, "F")
+  player.press_at(5200, "F")
+  player.press_at(7000, "H")
+  player.press_at(7600, "F")
+  player.press_at(7800, "WAW")
+  player.press_at(8800, "F")
+  player.press_at(11_200, "H")
+  player.finish()
+  expect player.sees("Greensleeves at 50 beats a minute   Notes 13 to 18 of 37")
+  expect player.sees("You   6 of 6 hit, 6 perfect, 7 steps, 0 rushed, 0 strays")
+  expect player.sees("Note  A4   A4   G#4  A4   B4   G#4\n")
+  expect player.sees("You   L0   L0   R4   L0   L3   R0\n")
+  expect player.sees("Easy  L0   L0   R4   L0   L3   R0\n")
+
+  as_played = player.screen()
+  player.press("+")
+  expect player.screen() == as_played.replace("Picked tempo: 50", "Picked tempo: 60")
+  expect player.sees("Picked tempo: 60")
+  player.press("R")
+  expect player.spots() == (:c5, :b4)
+  expect player.due_times() == [4000, 5000, 6500, 7000, 8000, 10_000]
+  player.finish()
+  expect player.sees("Easy  R3   R0   L4   R0   R3   L0\n") and player.sees("Esc choose notes")
+
+  player.press(escape)
+  expect player.sees("Notes 13 to 18 of 37 at 60") and player.sees("The cursor is on note 13.")
+  player.press(escape)
+  expect player.sees("‹  60 ›")
+  player.press("\r")
+  expect player.sees("0 of 37 hit") and player.spots() == (:f5, :g5) and not player.sees("Notes")
+}
+
+test "a hand's first trip in a passage is timed from the start of the run" {
+  var player = choosing_greensleeves()
+  player.press("+".repeat(7))
+  player.press(escape)
+  player.press("\r")
+  player.finish()
+  easy_row = player.screen().lines().filter(line => line.starts_with("  Easy  "))[1]
+  expect easy_row.words().list()[10..=12].join(" ") == "L3! R0 L3!"
+
+  player.press("p")
+  player.choose(10, 12)
+  player.press("+")
+  expect player.sees("Notes 10 to 12 of 37 at 120 beats a minute")
+  player.press("\r")
+  expect player.spots() == (:g4, :b4)
+  player.finish()
+  expect player.sees("Easy  L3   R0   L3!\n")
+}
+
+// Types a tune, and opens the choosing screen at that tempo.
+fn choosing(notes: Str, tempo: Int) -> Player {
+  var player = Player.new()
+  player.press("t{notes}\r{left.repeat(30)}{right.repeat((tempo - 30) / 10)}p")
+  expect player.sees("at {tempo} beats a minute")
+  player
+}
+
+test "the notes on either side of a passage can't be claimed" {
+  var player = choosing(repeated_notes, 120)
+  player.choose(2, 3)
+  player.press("\r")
+  expect player.due_times() == [4000, 4250]
+  for time in [3750, 4000, 4250, 4500] { player.press_at(time, "f") }
+  player.finish()
+  expect player.sees("You   2 of 2 hit, 2 perfect, 0 steps, 0 rushed, 2 strays")
+}
+
+test "a passage's demonstration starts from its own spots, and returns to the choosing screen" {
+  var player = choosing("C:64 E", 60)
+  player.choose(2, 2)
+  player.press(left)
+  chooser_screen = player.screen()
+  player.press(each("v", "V"))
+  expect player.sees("Note 2 of 2") and player.spots() == (:c4, :g5)
+  player.wait(4000)
+  expect player.run().card.hits == [Strike { hand: :right, spot: :e4, at: 4000, steps: 3 }]
+  if each(true, false) { player.finish() } else { player.press(escape) }
+  expect player.screen() == chooser_screen
+}
+
+test "V in a passage's review shows the passage at the picked tempo, and returns to the review" {
+  var player = choosing_greensleeves()
+  player.choose(13, 18)
+  player.press("\r")
+  player.finish()
+  player.press("+")
+  review_screen = player.screen()
+  player.press("v")
+  expect player.sees("The game is playing") and player.sees("Notes 13 to 18 of 37")
+  expect player.sees("60 beats a minute") and player.spots() == (:c5, :b4)
+  if each(true, false) { player.finish() } else { player.press(escape) }
+  expect player.screen() == review_screen
+}
+
+test "Esc in a passage's run goes to the choosing screen, even if it's the whole tune" {
+  var player = in_chooser()
+  player.press("\r" + each("", " "))
+  player.press(escape)
+  expect player.sees("Notes 1 to 17 of 17") and player.sees("Enter play   v view easy way")
+}
+
+test "the menu and a whole tune's review play the whole tune, whatever passage is chosen" {
+  var player = in_chooser()
+  player.choose(6, 10)
+  player.press(escape)
+  if each(true, false) {
+    player.press("\r")
+    player.finish()
+  }
+
+  player.press(if player.sees("r retry") { each("r", "v") } else { each("\r", "v") })
+  expect player.sees("0 of 17 hit") and player.spots() == (:f5, :g5)
+}
+
+test "a passage of each song can be played from the keyboard at its fastest tempo" {
+  set_time_limit(120s)
+  var player = Player.new()
+  player.press(down.repeat(each(0..player.app.pieces.size)) + right.repeat(30) + "p")
+  player.choose(9, 16)
+  player.play_the_plan()
+  expect player.sees("You   8 of 8 hit, 8 perfect") and player.sees("0 strays")
+  expect player.sees("as easily as the game's own way")
+}
+
+test "a detour in a passage is measured from where the stick started" {
+  var player = choosing("E E", 60)
+  player.choose(2, 2)
+  player.press("\rki")  // The right stick starts on E4, which is three steps from its usual spot.
+  player.press_at(4000, "h")
+  player.finish()
+  expect player.sees("You   R2") and player.sees("the sticks went a long way around")
+}
+
+test "the beat's marks stay on the tune's beats when a passage starts between two" {
+  var player = choosing("C:1/2 E:1/2 G", 60)
+  player.choose(2, 3)
+  player.press("\r")
+  lines = player.screen().lines().map(line => line.char_list())
+  (off_beat, on_beat) = (lines[2].find('E') else -1, lines[5].find('G') else -1)
+  expect lines[1][on_beat] == '·' and lines[1][off_beat] == ' '
+}
+
+test "a long title hides neither the tempo nor the passage" {
+  var player = Player.new()
+  player.app.add(Piece.new("音".repeat(100), "C E"))
+  player.press("p{"-".repeat(30)}")
+  for key in ["", "\r"] {
+    player.press(key)
+    expect player.sees("30 beats a minute") and player.sees("Notes 1 to 2 of 2")
+  }
+
+  player.finish()
+  expect player.sees("… at 30 beats a minute   Notes 1 to 2 of 2")
 }

@@ -10,7 +10,7 @@ const note_width = 5
 const help: List<Text> = [
   "› ‹: the cursor   L, R: the easy hand   ━: the passage",
   "←→ note   ↑↓ line   Home End the tune's ends   [ first note   ] last note",
-  "{tempo.help}   Esc menu",
+  "{tempo.help}   Enter play   v view easy way   Esc menu",
 ]
 
 pub fn show(edit piece: Piece, edit cursor: Size) {

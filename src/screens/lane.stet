@@ -16,7 +16,8 @@ const note_width = 4
 const slowest_ms_per_column = 80
 const fastest_ms_per_column = 30
 
-pub fn draw(run: Run, tempo: Tempo, width: Int) -> Frame {
+// A passage skips the first `skipped_ms` of its tune, which needn't be a whole number of beats.
+pub fn draw(run: Run, tempo: Tempo, width: Int, skipped_ms: Int = 0) -> Frame {
   var frame = Frame.new((width, height))
   cues = run.card.cues
   scale = ms_per_column(cues)
@@ -24,8 +25,9 @@ pub fn draw(run: Run, tempo: Tempo, width: Int) -> Frame {
   end = run.now() + (width - line_column) * scale
 
   // The game is silent, so the beat has to be seen.
-  for beat in (start - lead_in_ms) * tempo / 60_000..=(end - lead_in_ms) * tempo / 60_000 {
-    at = lead_in_ms + beat * 60_000 / tempo
+  first_beat = lead_in_ms - skipped_ms
+  for beat in (start - first_beat) * tempo / 60_000..=(end - first_beat) * tempo / 60_000 {
+    at = first_beat + beat * 60_000 / tempo
     draw_line(edit frame, column_of(at - run.now(), scale), "·", palette.faint)
   }
 

@@ -3,7 +3,7 @@ import extra/term_ui as ui
 import extra/tui { Run, Style }
 import /src/app { Review }
 import /src/comparison { Trip, Way }
-import /src/offer { Tempo }
+import /src/offer { Offer, Tempo }
 import ./palette
 import ./tempo
 
@@ -15,7 +15,7 @@ pub fn show(review: Review, title: Str, picked: Tempo) {
   comparison = review.comparison
   ui.column(gap: 1, padding: (margin, 1), () => {
     ui.column(() => {
-      ui.label("{title} at {review.offer.tempo} beats a minute", style: palette.strong)
+      show_title(title, review.offer)
       ui.text(comparison.verdict().message, style: palette.bright)
     })
 
@@ -33,8 +33,9 @@ pub fn show(review: Review, title: Str, picked: Tempo) {
         "L2: left hand, two steps   !: rushed   ≠: not the easy way's hand",
         style: palette.faint,
       )
+      back = if review.offer.excerpt is none { "menu" } else { "choose notes" }
       ui.label(
-        "↑↓ scroll   r retry   v view the easy way   p practise   Esc menu",
+        "↑↓ scroll   r retry   v view the easy way   p practise   Esc {back}",
         style: palette.faint,
       )
       ui.styled_text([
@@ -42,6 +43,15 @@ pub fn show(review: Review, title: Str, picked: Tempo) {
         Run { text: "Picked tempo: {picked}", style: palette.strong },
       ])
     })
+  })
+}
+
+// A long title is cut short, so that it can't push the tempo or the passage off the line.
+fn show_title(title: Str, played: Offer) {
+  var details = " at {played.tempo} beats a minute"
+  if played.excerpt is some(excerpt) { details.add("   {excerpt.passage.name()}") }
+  ui.with_size(height: :fixed(1), (columns, _) => {
+    ui.label(tui.truncate(title, max(columns - details.size, 1)) + details, style: palette.strong)
   })
 }
 

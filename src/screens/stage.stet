@@ -86,9 +86,16 @@ fn draw(game: Game, title: Str) -> Frame {
   tally = "{card.hit_count()} of {card.cues.size} hit"
   frame.put(width - 1 - tally.size, 0, tally, palette.strong)
 
-  frame.put_frame(0, 1, lane.draw(game.run, game.offer.tempo, width))
+  frame.put_frame(
+    0,
+    1,
+    lane.draw(game.run, game.offer.tempo, width, game.offer.excerpt?.skipped_ms else 0),
+  )
   frame.put_frame((width - drum.width) / 2, drum_row, drum.draw(game.run))
   for hand in Hand.all { draw_panel(edit frame, game, hand) }
+  if game.offer.excerpt is some(excerpt) {
+    frame.put(1, drum_row, excerpt.passage.name(), palette.strong)
+  }
 
   (hint, style) = footer(game.performer, game.is_paused)
   put_centered(edit frame, width / 2, height - 1, hint, style)
