@@ -166,12 +166,12 @@ fn Scorecard.note_for(self, strike: Strike) -> Size? {
 
 pub fn Scorecard.hit_count(self) -> Int { @hits.count(hit => hit is not none) }
 
-// Returns the first few notes that can still be claimed.
-pub fn Scorecard.open_cues(self, now: Int, limit: Size) -> List<Cue> {
-  var open = List<Cue>()
+// Returns the positions of the first few notes that can still be claimed.
+pub fn Scorecard.open_notes(self, now: Int, limit: Size) -> List<Size> {
+  var open = List<Size>()
   for i in @cues.partition_point(cue => cue.at < now - window_ms)..@cues.size {
     if open.size == limit { break }
-    if @hits[i] is none { open.push(@cues[i]) }
+    if @hits[i] is none { open.push(i) }
   }
 
   open

@@ -53,10 +53,10 @@ test "a hit is perfect within 90 ms" {
 test "the open notes leave out those that are hit, and those that it's too late for" {
   cues: List<Cue> = [1000, 1200, 1400, 1600].map(at => Cue { spot: :c4, at })
   var card = Scorecard.new(cues)
-  expect card.open_cues(1220, 3) == cues[..3] and card.open_cues(1221, 3) == cues[1..]
+  expect card.open_notes(1220, 3) == [0, 1, 2] and card.open_notes(1221, 3) == [1, 2, 3]
   _ = card.record(strike_at(:c4, 1200))
-  expect card.open_cues(1200, 3) == [cues[0], cues[2], cues[3]]
-  expect card.open_cues(1820, 3) == [cues[3]] and card.open_cues(1821, 3).is_empty()
+  expect card.open_notes(1200, 3) == [0, 2, 3]
+  expect card.open_notes(1820, 3) == [3] and card.open_notes(1821, 3).is_empty()
 }
 
 test "the open notes are the first that a strike could still claim" (
@@ -71,12 +71,12 @@ test "the open notes are the first that a strike could still claim" (
   }
 
   now = Int(hundredths) * 10
-  var card = Scorecard.new(cues), open = List<Cue>()
+  var card = Scorecard.new(cues), open = List<Size>()
   for i, cue in cues {
     (_, is_hit) = notes[i]
     if is_hit { _ = card.record(strike_at(:c4, cue.at)) }
-    if not is_hit and now <= cue.at + 220 { open.push(cue) }
+    if not is_hit and now <= cue.at + 220 { open.push(i) }
   }
 
-  expect card.open_cues(now, limit) == open.first_items(limit)
+  expect card.open_notes(now, limit) == open.first_items(limit)
 }

@@ -838,3 +838,38 @@ test "a long title hides neither the tempo nor the passage" {
   player.finish()
   expect player.sees("… at 30 beats a minute   Notes 1 to 2 of 2")
 }
+
+// Reads the letter after each number on the pan, in the numbers' order.
+fn Player.hints(edit self) -> Text {
+  pan = @screen().lines()[7..22].join("\n")
+  ["1L", "1R", "2L", "2R", "3L", "3R"].filter(hint => pan.contains(hint)).join(" ")
+}
+
+test "a passage has a hint for each numbered note, which moves on after a hit or a miss" {
+  var player = choosing_greensleeves()
+  player.choose(13, 18)
+  player.press("\r")
+  expect player.hints() == "1L 2L 3R" and player.sees("L, R: the easy hand")
+  player.press_at(4000, "f")
+  expect player.hints() == "1L 2R 3L"
+  player.press_at(5500, "")
+  expect player.hints() == "1R 2L 3L"
+  player.press_at(9500, "")
+  expect player.hints() == "1R"
+}
+
+test "the hints are those of the tempo being played" {
+  var player = choosing_greensleeves()
+  player.choose(13, 18)
+  player.press("+" + each("\r", "v"))
+  expect player.hints() == "1R 2R 3L"
+}
+
+test "a run from the menu has no hints, though a passage of the whole tune has" {
+  var player = in_chooser()
+  player.press("\r")
+  expect player.hints() == "1R 2R 3L"
+  for _ in 0..2 { player.press(escape) }
+  player.press(each("\r", "v"))
+  expect player.sees("╭─ 1 ─╮") and player.hints() == "" and not player.sees("the easy hand")
+}

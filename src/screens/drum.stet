@@ -16,12 +16,13 @@ const numbered_notes = 3
 
 const rim = rim_lines()
 
-pub fn draw(run: Run) -> Frame {
+// `hints` has the hand to suggest for each of the run's notes.
+pub fn draw(run: Run, hints: [Hand]? = none) -> Frame {
   var frame = Frame.new((width, height))
   for row, line in rim { frame.put(0, row, line, palette.faint) }
   for spot in Spot.all { draw_pad(edit frame, spot) }
   for hand in Hand.all { draw_stick(edit frame, hand, run.sticks.of(hand), run.now()) }
-  draw_next_notes(edit frame, run)
+  draw_next_notes(edit frame, run, hints)
   frame
 }
 
@@ -50,12 +51,14 @@ fn draw_stick(edit frame: Frame, hand: Hand, stick: Stick, now: Int) {
 }
 
 // Numbers the pads of the next few notes in order, and lights up the first while it can be hit.
-fn draw_next_notes(edit frame: Frame, run: Run) {
-  cues = run.card.open_cues(run.now(), numbered_notes)
+fn draw_next_notes(edit frame: Frame, run: Run, hints: [Hand]?) {
+  notes = run.card.open_notes(run.now(), numbered_notes)
+  cues = notes.map(note => run.card.cues[note])
   for spot in Spot.all {
     var numbers = List<Text>()
     for i, cue in cues {
-      if cue.spot == spot { numbers.push("{i + 1}") }
+      if cue.spot != spot { continue }
+      numbers.push("{i + 1}{if hints is some(hands) { hands[notes[i]].letter } else { "" }}")
     }
 
     if numbers.is_empty() { continue }
@@ -63,7 +66,7 @@ fn draw_next_notes(edit frame: Frame, run: Run) {
     (x, y) = corner(spot)
     is_first = cues[0].spot == spot
     style = if is_first { Style { ..palette.bright, reverse: true } } else { palette.bright }
-    badge = " {numbers.join(",")} "
+    badge = badge_for(numbers)
     frame.put(x + (pad_width - badge.size) / 2, y, badge, style)
     if is_first {
       is_due = run.now() >= cues[0].at - window_ms
@@ -73,6 +76,12 @@ fn draw_next_notes(edit frame: Frame, run: Run) {
       })
     }
   }
+}
+
+// Three numbers with their hints only fit on a pad if they're run together, as in 1L2L3R.
+fn badge_for(numbers: [Text]) -> Text {
+  spaced = " {numbers.join(",")} "
+  if spaced.size <= pad_width { spaced } else { numbers.join("") }
 }
 
 // The bit for each dot of a Braille character, by row and then column.

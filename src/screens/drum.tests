@@ -59,3 +59,17 @@ test "the next note lights up once a strike would count" {
   pieces = draw(run).runs().flat_map(line => line)
   expect pieces.any(piece => piece.text.contains("E4") and piece.style.reverse) == is_lit
 }
+
+test "each number has its own note's hint, and they all fit on the pad" {
+  (spots, badges) = each(
+    ([Spot.e4, :c4, :b4], ["╭ 1L ─╮", "╭ 2R ─╮", "╭ 3L ─╮"]),
+    ([Spot.e4, :e4, :b4], [" 1L,2R ", " 1L,2R ", "╭ 3L ─╮"]),
+    ([Spot.e4, :e4, :e4], ["1L2R3L╮", "1L2R3L╮", "1L2R3L╮"]),
+  )
+  run = run_of(List.filled_by(3, i => (spots[i], 1000 + i * 1000)))
+  lines = draw(run, [Hand.left, :right, :left][..]).text().lines()
+  for i, spot in spots {
+    (x, y) = corner(spot)
+    expect lines[y].char_list()[x..x + pad_width] == badges[i].char_list()
+  }
+}

@@ -16,6 +16,8 @@ const panel_width = 16
 const frame_time = 16ms
 const feedback_ms = 700
 
+const hint_key = "L, R: the easy hand"
+
 table binding(key: Char) -> (Hand, Command)? {
   'w'  => (:left, :step(:up))
   'a'  => (:left, :step(:left))
@@ -91,10 +93,12 @@ fn draw(game: Game, title: Str) -> Frame {
     1,
     lane.draw(game.run, game.offer.tempo, width, game.offer.excerpt?.skipped_ms else 0),
   )
-  frame.put_frame((width - drum.width) / 2, drum_row, drum.draw(game.run))
+  hints: [Hand]? = if game.offer.excerpt is none { none } else { game.offer.hands[..] }
+  frame.put_frame((width - drum.width) / 2, drum_row, drum.draw(game.run, hints))
   for hand in Hand.all { draw_panel(edit frame, game, hand) }
   if game.offer.excerpt is some(excerpt) {
     frame.put(1, drum_row, excerpt.passage.name(), palette.strong)
+    frame.put(width - 1 - hint_key.size, drum_row, hint_key, palette.faint)
   }
 
   (hint, style) = footer(game.performer, game.is_paused)
