@@ -2,6 +2,7 @@
 import ./comparison { Comparison, Way }
 import ./game { Game }
 import ./offer { Offer }
+import ./passage { Passage }
 import ./piece { Piece }
 import ./scorecard { Scorecard }
 import ./songs { Song }
@@ -89,7 +90,17 @@ pub fn App.demonstrate(edit self, clock: Int) {
   @screen = :demonstration(shown, replace(edit @screen, :menu))
 }
 
-pub fn App.choose_passage(edit self) { @screen = :chooser(@piece().passage.first) }
+// From the review of a whole tune, the passage is first set around the earliest miss.
+pub fn App.choose_passage(edit self) {
+  if not @is_practising() and @screen is :review(shown) {
+    trips = shown.comparison.played.trips
+    if trips.find_where(trip => trip is none) is some(miss) {
+      @piece().choose(Passage.around(miss, trips.size))
+    }
+  }
+
+  @screen = :chooser(@piece().passage.first)
+}
 
 pub fn App.go_back(edit self) {
   match @screen {

@@ -5,6 +5,11 @@ pub fn Passage.whole(note_count: Size) -> Passage {
   Passage { first: 0, last: note_count - 1, note_count }
 }
 
+// From two notes before this one to two after, within the tune.
+pub fn Passage.around(note: Size, note_count: Size) -> Passage {
+  Passage { first: max(note - 2, 0), last: min(note + 2, note_count - 1), note_count }
+}
+
 pub fn Passage.with_first(self, note: Size) -> Passage {
   Passage { ..self, first: note, last: if note <= @last { @last } else { note } }
 }

@@ -223,13 +223,22 @@ fn key_for(press: Press) -> Text {
 // Starts the selected tune or passage, and types the keys of the game's plan, each at its time.
 fn Player.play_the_plan(edit self) {
   @press("\r")
-  plan = @game().offer.plan
-  for press in plan {
+  @follow_the_plan(missing: [])
+}
+
+// Types the plan's keys, except the strikes for the `missing` notes, which are counted from 1.
+fn Player.follow_the_plan(edit self, missing: [Int]) {
+  offer = @game().offer
+  for press in offer.plan {
+    if press.command is :strike and missing.any(note => offer.cues[note - 1].at == press.at) {
+      continue
+    }
+
     @wait(press.at - @run().now())
     @press(key_for(press))
   }
 
-  @wait(1500)
+  @finish()
 }
 
 test "every song can be played from the keyboard at its fastest tempo" {
@@ -872,4 +881,55 @@ test "a run from the menu has no hints, though a passage of the whole tune has" 
   for _ in 0..2 { player.press(escape) }
   player.press(each("\r", "v"))
   expect player.sees("╭─ 1 ─╮") and player.hints() == "" and not player.sees("the easy hand")
+}
+
+// Plays Hot Cross Buns from the menu to its review, with notes 3 to 5 chosen for practice.
+fn reviewing_buns(missing: [Int]) -> Player {
+  var player = in_chooser()
+  player.choose(3, 5)
+  player.press(escape)
+  player.press("\r")
+  player.follow_the_plan(missing)
+  expect player.sees("You   {17 - missing.size} of 17 hit")
+  player
+}
+
+test "P in a whole tune's review sets the passage around the earliest miss, if there is one" {
+  cases: List<(List<Int>, Int, Int)> = [
+    ([1, 9], 1, 3),
+    ([8, 9, 17], 6, 10),
+    ([16], 14, 17),
+    ([], 3, 5),
+  ]
+  (missing, first, last) = each(cases)
+  var player = reviewing_buns(missing)
+  player.press(each("p", "P"))
+  expect player.sees("Notes {first} to {last} of 17") and player.sees("is on note {first}.")
+}
+
+test "it's the retry's miss that counts, even after a demonstration and a change of tempo" {
+  var player = reviewing_buns([1])
+  player.press("r")
+  player.follow_the_plan(missing: [8])
+  player.press("v")
+  player.press(escape)
+  player.press("+p")
+  expect player.sees("Notes 6 to 10 of 17 at 60 beats a minute")
+}
+
+test "leaving a whole tune's review by Esc keeps the passage" {
+  var player = reviewing_buns([8])
+  player.press(escape)
+  player.press("p")
+  expect player.sees("Notes 3 to 5 of 17")
+}
+
+test "misses in a passage don't move it, even if it's the whole tune" {
+  (first, last) = each((6, 10), (1, 17))
+  var player = in_chooser()
+  player.choose(first, last)
+  player.press("\r")
+  player.finish()
+  player.press(each("p", escape))
+  expect player.sees("Notes {first} to {last} of 17 at 50") and player.sees("The cursor")
 }
