@@ -23,9 +23,9 @@ pub type Game {
 
 pub fn Game.new(take chosen: Offer, performer: Performer, clock: Int) -> Game {
   // The sticks are where the workable plan has them start.
-  claim every hand: Hand {
-    result.run.sticks.of(hand).spot == result.offer.start.of(hand)
-  }
+  claim result.offer == chosen
+  claim result.run.sticks.left.spot == chosen.start.left
+  claim result.run.sticks.right.spot == chosen.start.right
 
   Game { performer, run: Run.new(chosen.cues, chosen.start), offer: chosen, last_clock: clock }
 }

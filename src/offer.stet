@@ -4,7 +4,7 @@ import ./pan { Spot }
 import ./passage { Passage }
 import ./planner
 import ./run { Press, Run }
-import ./scorecard { Cue, Scorecard }
+import ./scorecard { Cue, Scorecard, Strike }
 import ./sticks { Hand, Start, usual_start }
 import ./tune { Tune, ticks_per_beat }
 
@@ -33,6 +33,8 @@ pub type Offer {
   pub readonly excerpt: Excerpt?,
 }
   claim is_flawless(rehearse(@start, @cues, @plan))
+  claim @hands.size == @cues.size
+  claim every i in 0..@cues.size { rehearse(@start, @cues, @plan).hits[i]?.hand == @hands[i] }
 
 // The offer has every note of the tune, in order.
 pub spec fn Offer.is_for(self, tune: Tune) -> Bool {
@@ -42,6 +44,7 @@ pub spec fn Offer.is_for(self, tune: Tune) -> Bool {
 // Returns none if no workable plan was found.
 pub fn Offer.at_tempo(tune: Tune, tempo: Tempo) -> Offer? {
   claim if result is some(offer) { offer.tempo == tempo and offer.cues == cues_for(tune, tempo) }
+  claim if result is some(offer) { offer.start.left == :f5 and offer.start.right == :g5 }
 
   cues = cues_for(tune, tempo)
   plan = try planner.find_plan(cues)
@@ -65,6 +68,25 @@ fn Offer.checked(
 pub fn Offer.for_passage(self, passage: Passage) -> Offer {
   require @excerpt is none and passage.note_count == @cues.size
 
+  // It has just the passage's notes. The first is due at 4000 ms, and they're spaced as they were.
+  claim result.tempo == @tempo and result.excerpt?.passage == passage
+  claim result.cues.size == passage.last - passage.first + 1
+  claim every i in 0..result.cues.size {
+    cue = @cues[passage.first + i]
+    result.cues[i].spot == cue.spot and result.cues[i].at - 4000 == cue.at - @cues[passage.first].at
+  }
+
+  claim @leaves_on(:left, passage.first, result.start.left)
+  claim @leaves_on(:right, passage.first, result.start.right)
+
+  // Practice never teaches other hands or steps than the whole tune's.
+  claim every i in 0..result.cues.size {
+    result.planned_card().hits[i] is some(hit)
+      and @planned_card().hits[passage.first + i] is some(in_tune)
+      and hit.hand == in_tune.hand
+      and hit.steps == in_tune.steps
+  }
+
   (first_at, last_at) = (@cues[passage.first].at, @cues[passage.last].at)
   skipped_ms = first_at - lead_in_ms
   cues = @cues[passage.first..=passage.last].map(cue => Cue { ..cue, at: cue.at - skipped_ms })
@@ -74,7 +96,37 @@ pub fn Offer.for_passage(self, passage: Passage) -> Offer {
   }
 
   plan = planner.cut_plan(@plan, first_at, last_at, skipped_ms)
-  Offer.checked(@tempo, start, cues, plan, Excerpt { passage, skipped_ms })
+  offer = Offer.checked(@tempo, start, cues, plan, Excerpt { passage, skipped_ms })
+  if not has_same_trips(offer.planned_card().hits, @planned_card().hits, passage.first) {
+    panic("the passage's plan has other hands or steps than the whole tune's")
+  }
+
+  prove has_same_trips(offer.planned_card().hits, @planned_card().hits, passage.first)
+  prove offer.planned_card().hits.size == offer.cues.size
+  prove every i in 0..offer.cues.size {
+    offer.planned_card().hits[i]?.steps == @planned_card().hits[passage.first + i]?.steps
+  }
+
+  offer
+}
+
+// Whether each hit has the hand and steps of its note in the tune, where they begin at `first`.
+fn has_same_trips(hits: [Strike?], in_tune: [Strike?], first: Size) -> Bool {
+  every i in 0..hits.size {
+    hits[i]?.hand == in_tune[first + i]?.hand and hits[i]?.steps == in_tune[first + i]?.steps
+  }
+}
+
+// Whether the notes before `note` leave a hand on `spot`: that of its last one, or its start.
+spec fn Offer.leaves_on(self, hand: Hand, note: Int, spot: Spot) -> Bool {
+  if @is_idle(hand, 0, note) { return spot == @start.of(hand) }
+  every last in 0..note {
+    if @hands[last] == hand and @is_idle(hand, last + 1, note) { spot == @cues[last].spot }
+  }
+}
+
+spec fn Offer.is_idle(self, hand: Hand, from: Int, until: Int) -> Bool {
+  every i in from..until { @hands[i] != hand }
 }
 
 // The last spot that a hand plays before this note, or where it started if there's none.
@@ -91,6 +143,9 @@ pub fn Offer.planned_card(self) -> Scorecard {
   claim every i in 0..@cues.size {
     result.hits[i] is some(hit) and hit.spot == @cues[i].spot and hit.at == @cues[i].at
   }
+
+  // The hands that are hinted at are the ones that the plan really uses.
+  claim every i in 0..@cues.size { result.hits[i]?.hand == @hands[i] }
 
   rehearse(@start, @cues, @plan)
 }

@@ -1,6 +1,5 @@
 import sim
 import ./model { Model }
-import ./scorecard { Strike }
 import ./songs { Song }
 
 fn tempos_for(notes: Str) -> List<Int> {
@@ -97,6 +96,13 @@ test "steps that the whole tune takes long before a passage are taken in its lea
   offer = passage_of("C:64 E", 60, 2, 2)
   expect offer.start == Start { left: :c4, right: :g5 }
   expect modeled(offer).hits == [Strike { hand: :right, spot: :e4, at: 4000, steps: 3 }]
+}
+
+test "the check refuses a passage that has another hand, or other steps" {
+  hit = Strike { hand: :left, spot: :c4, at: 4000, steps: 2 }
+  in_tune: List<Strike?> = [Strike { ..hit, steps: 0 }, Strike { ..hit, at: 9000 }]
+  expect has_same_trips([hit], in_tune, 1) and not has_same_trips([hit], in_tune, 0)
+  expect not has_same_trips([Strike { ..hit, hand: :right }], in_tune, 1)
 }
 
 // Works out each passage from the whole tune's hits, as NOTES.md describes it.
