@@ -650,6 +650,12 @@ test "the cursor of a long tune is in view when the screen opens, or is resized"
   }
 }
 
+test "a long tune scrolls by whole lines, so that each hand is below its note" {
+  var player = choosing_long_tune()
+  player.press(each(end, down.repeat(5)))
+  expect player.screen().lines()[5].starts_with("   C4   G#5  E4")
+}
+
 test "the cursor and its number stay in view" (choices: List<u8>) {
   set_time_limit(120s)
   keys = [up, down, down, down.repeat(4), left, right, home, end, "[", "]", "+", "-"]

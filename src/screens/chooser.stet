@@ -6,6 +6,7 @@ import ./palette
 import ./tempo
 
 const note_width = 5
+const note_height = 3
 
 const help: List<Text> = [
   "› ‹: the cursor   L, R: the easy hand   ━: the passage",
@@ -24,10 +25,14 @@ pub fn show(edit piece: Piece, edit cursor: Size) {
       ui.label("The cursor is on note {cursor + 1}.")
     })
 
-    ui.with_size((columns, _) => {
+    ui.with_size((columns, rows) => {
       // One column is left for the scrollbar.
       per_line = max((columns - 1) / note_width, 1)
-      cursor = ui.grid("passage", piece.offer().cues.size, cursor, per_line, gap: 0, note => {
+
+      // Only whole lines are shown, or scrolling would leave a row of hands without their notes.
+      height: ui.Length = :fixed(max(rows / note_height, 1) * note_height)
+      count = piece.offer().cues.size
+      cursor = ui.grid("passage", count, cursor, per_line, gap: 0, height: height, note => {
         draw_note(piece, note, note == cursor)
       })
     })
