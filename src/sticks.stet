@@ -21,6 +21,11 @@ pub data Start { left: Spot, right: Spot } where left != right
 pub const usual_start = Start { left: Hand.left.home, right: Hand.right.home }
 
 pub fn Start.of(self, hand: Hand) -> Spot {
+  claim match hand {
+    :left => result == @left
+    :right => result == @right
+  }
+
   if hand is :left { @left } else { @right }
 }
 
