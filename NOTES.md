@@ -50,20 +50,16 @@ None.
 - The game pauses itself at Ctrl-Z, if over a second passes between frames, or if the terminal is too
   small. While it's too small, Space and the sticks' keys do nothing.
 - Nothing is saved. A typed tune, and each tune's passage, last until the program ends.
-- A passage is one or more notes in a row, counted from 1 without rests. At first it's the whole tune.
-  If `[` or `]` would put its ends out of order, it becomes the cursor's note alone.
+- A passage is one or more notes in a row, counted from 1 without rests. If `[` or `]` would put its
+  ends out of order, it becomes the cursor's note alone.
 - The cursor starts on the passage's first note, but after a demonstration it's where it was. ↑ on the
   top line and ↓ on the bottom line do nothing, and ↓ onto a line that's too short goes to its end.
-- After a run from the menu, or its retry, P in the review sets the passage from two notes before the
-  earliest miss to two after, within the tune. With no miss, or after a passage, it stays as it was.
-- A passage's run has only its notes. The first is due at 4000 ms, and the others are spaced as in the
-  whole tune. The lane's beat marks stay on the tune's beats, even if the passage starts between two.
-- In a passage, each stick starts on the last note that the whole tune's easy way gives it before the
-  passage, at the tempo being played, or on its usual spot if there's none.
-- A passage's run and its demonstration show the easy hand of each note that's numbered on the pan.
-  That's so even if the passage is the whole tune. A run from the menu has no hints.
-- Esc in a passage's run or its review goes to the choosing screen. A demonstration returns to the
-  screen that started it.
-- A tune and its passage share one picked tempo. `+` or `=` picks the next faster and `-` the next
-  slower, in the menu, the choosing screen and any review. A review still shows the run as it was
-  played, and its R, V and P use the picked tempo.
+- A passage that's set around a miss stays within the tune. Only P in the review of a run from the
+  menu, or of its retry, sets it. Misses in a passage never move it, even if it's the whole tune.
+- The lane's beat marks stay on the tune's beats, even if a passage starts between two.
+- A passage's demonstration has hints too, and so does a passage that's the whole tune. A run or a
+  demonstration from the menu has none.
+- Esc in a passage's run goes to the choosing screen. A demonstration returns to the screen that
+  started it.
+- At the fastest or slowest tempo, the keys that would go further do nothing. When another tempo is
+  picked, a review still shows the run as it was played, and its R, V and P use the picked one.

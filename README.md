@@ -11,7 +11,8 @@ shown beside an easy one that the game worked out, and you can watch that one be
 It needs a terminal of at least 80 by 24.
 
 ## Playing
-Pick a tune with ↑ and ↓ and a tempo with ← and →, and press Enter. Press v to view the easy way.
+Pick a tune with ↑ and ↓ and a tempo with ← and →, and press Enter. Press v to view the easy way, or
+p to practise a passage.
 
 |             | Up | Left | Down | Right | Strike |
 |-|-|-|-|-|-|
@@ -25,6 +26,29 @@ A strike claims one of the unclaimed notes on its spot that are due within 220 m
 stray if there are none. If any is within 90 ms, it claims the nearest, or the earlier in a tie, and
 is perfect. Otherwise it claims the earliest, and is early or late. So on repeated notes, a very late
 strike that comes within 90 ms of the next note is taken for a perfect hit on that one.
+
+## Practice
+Press p, in the menu or a review, to drill a passage as it lies in the tune. If you've just played
+the whole tune and missed a note, the passage is set from two notes before your earliest miss to two
+after. Otherwise each tune keeps the passage that it had, which at first is all of it.
+
+| On the choosing screen | |
+|-|-|
+| ← → ↑ ↓ Home End | Move the cursor by a note, by a line, or to an end of the tune |
+| `[` and `]`      | Make the cursor's note the first or the last |
+| Enter            | Play the passage |
+| v                | View its easy way |
+| Esc              | Go to the menu |
+
+Only the passage's notes are played. The first is due after four seconds, and each stick starts on
+the last note that the whole tune's easy way gives it before the passage, or on its usual spot if
+there's none. The easy way has the same hands and steps as in the whole tune. Each number on the pan
+has its easy hand beside it, so `1L` means that the next note is for the left.
+
+In the review, r replays the passage and Esc goes back to choosing. To work the tempo up, press `+`
+or `=` for the next faster one, or `-` for the next slower, in the menu, the choosing screen or any
+review. A tune and its passage share that tempo. Another tempo may have other easy hands, and so
+other starting spots.
 
 ## Your own tunes
 Press t in the menu to type a list of notes, or name a file that holds one:
@@ -54,11 +78,17 @@ Keys and strikes, from the point where the screen has passed a key to the game:
   that it could claim. A hit is never taken back, and no note is claimed twice.
 
 Tempos and the review:
-- A tempo's notes are those of the tune that was read, in order, and a run's notes are the ones that
-  its tempo's plan was checked against.
+- A tempo's notes are those of the tune that was read, in order. A run's notes, and the spots that
+  its sticks start on, are the ones that its plan was checked against.
 - The record that the review is drawn from gives each note the hand that claimed it, and has the
   run's own numbers of strays, perfect hits and steps that led to hits. Beside those are the hands of
   the tempo's plan, which miss no note.
+
+A passage, once it has been chosen and its tempo picked:
+- It has just those notes of the tune. The first is due at 4000 ms, and the others are spaced exactly
+  as in the whole tune.
+- Each stick starts on the last note that the whole tune's easy way gives it before the passage, or
+  on its usual spot if there's none.
 
 The proofs are about calls that return, so they don't rule out a panic.
 
@@ -67,6 +97,10 @@ Before a tempo is offered, the game plays its plan through under the same rules 
 note has to be hit at exactly its time, with no strays. It's proved that this check can't be skipped,
 and that a plan which passes does just that. If the planner ever proposed one that didn't, the
 program would panic.
+
+A passage's plan gets the same check each time it's started, from its own starting spots. Those spots
+are also checked to be different, and each note to have the same hand and steps as in the whole tune.
+It's proved that these checks can't be skipped. That every passage passes them is only tested.
 
 ### Only tested
 - Keys that wait for a busy stick: that they're carried out in turn and on time, which are dropped,
@@ -77,9 +111,12 @@ program would panic.
 - That plans are found and are easy. For short, slow tunes they're compared with every choice of
   hands. The plans for generated tunes are played in the plain model, and each built-in tune is
   played by its keys at its fastest tempo.
+- That a passage's plan passes its checks. Every passage of each built-in tune, and of generated
+  ones, is tried at every offered tempo. Some are played in the plain model, and some by their keys.
+- Choosing a passage, setting it around a miss, picking its tempo, and where each screen leads.
 - Reading note lists, and timing notes from the tempo. That the reason for refusing a word fits on
   the screen.
 - That a demonstration follows the plan.
 - The review's rushed trips, its verdict, and its count of hands that agree.
-- All that's drawn: the sticks, the word that's shown for a strike, the numbers on the pan, the lane,
-  the menu and the review.
+- All that's drawn: the sticks, the word that's shown for a strike, the numbers and hints on the
+  pan, the lane, the menu, the choosing screen and the review.
