@@ -1,7 +1,10 @@
 # Notes
 
 ## Open questions
-None.
+- What should happen at a tempo that's too fast for the locked hands? The ticket keeps them
+  "whichever tempo I pick", but Greensleeves' hands from 50 can't reach their notes in time above 80,
+  though the tune goes up to 120. Offering 90 would break rule 1, 6 or 9. So for now such a tempo
+  can't be picked until the tune is unlocked.
 
 ## Rules that must always hold
 1. If I'm offered a tempo, I can hit every note at it: the game has found a way, with the same
@@ -16,6 +19,8 @@ None.
 7. When a word is refused, I can read why, on a terminal of 80 by 24.
 8. A passage's easy way gives each note the same hand and number of steps as the whole tune's easy
    way does at that tempo.
+9. While a tune is locked, every easy way that I'm shown for it has the locked hand on every note.
+10. An unlocked tune behaves as if it had never been locked.
 
 ## Other rules
 - The note lists that SPEC.md calls "supplied" are the built-in tunes and a file that's named on the
@@ -49,7 +54,7 @@ None.
   just text.
 - The game pauses itself at Ctrl-Z, if over a second passes between frames, or if the terminal is too
   small. While it's too small, Space and the sticks' keys do nothing.
-- Nothing is saved. A typed tune, and each tune's passage, last until the program ends.
+- Nothing is saved. A typed tune, and each tune's passage and lock, last until the program ends.
 - A passage is one or more notes in a row, counted from 1 without rests. If `[` or `]` would put its
   ends out of order, it becomes the cursor's note alone.
 - The cursor starts on the passage's first note, but after a demonstration it's where it was. ↑ on the
@@ -63,3 +68,10 @@ None.
   started it.
 - At the fastest or slowest tempo, the keys that would go further do nothing. When another tempo is
   picked, a review still shows the run as it was played, and its R, V and P use the picked one.
+- M on the choosing screen locks the easy hands of the whole tune, as they are at the picked tempo,
+  or unlocks them. Neither changes the picked tempo, the passage or the cursor.
+- A locked tune is offered at those of its usual tempos at which the planner finds a way for the
+  locked hands, and the menu's fastest tempo is the fastest of those. Its steps and rushed trips are
+  worked out for the tempo being played.
+- While a tune is locked, a run is judged against the locked easy way. So other hands may be called
+  easier than the game's own way.
