@@ -64,6 +64,21 @@ fn Offer.checked(
   Offer { tempo, start, cues, plan, hands, excerpt }
 }
 
+// This whole tune at the same tempo, with each note played by its hand in `hands`. Returns none if
+// no workable plan was found for them.
+pub fn Offer.with_hands(self, hands: [Hand]) -> Offer? {
+  require @excerpt is none and hands.size == @cues.size
+
+  if @hands == hands { return self }
+  plan = try planner.find_plan(@cues, hands)
+  offer = Offer.checked(@tempo, @start, @cues, plan, none)
+  if offer.hands != hands {
+    panic("the planner's plan has other hands than it was given")
+  }
+
+  offer
+}
+
 // The passage as it lies in this whole tune.
 pub fn Offer.for_passage(self, passage: Passage) -> Offer {
   require @excerpt is none and passage.note_count == @cues.size

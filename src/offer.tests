@@ -143,3 +143,52 @@ test "a passage's plan hits every note in the plain model too" (size: u8) {
   offer = whole.for_passage(Passage { first, last, note_count: whole.cues.size })
   expect modeled(offer).hits == offer.planned_card().hits
 }
+
+// Whether each hand has time to rebound and go straight to its next note, with nothing in its way.
+fn could_be_in_time(cues: [Cue], hands: [Hand]) -> Bool {
+  var last = [Cue { spot: :f5, at: 0 }, Cue { spot: :g5, at: 0 }]
+  for note, cue in cues {
+    was = replace(edit last[Int(hands[note])], cue)
+    if was.at + 100 + 150 * was.spot.distance(cue.spot) > cue.at { return false }
+  }
+
+  true
+}
+
+test "a song keeps one tempo's hands at every other that they could be in time for" {
+  offers = offers_for(tune.parse(each(Song.all).notes))
+  for learned in offers {
+    for usual in offers {
+      found = usual.with_hands(learned.hands)
+      expect (found is not none) == could_be_in_time(usual.cues, learned.hands)
+      kept = found else continue
+      expect kept.hands == learned.hands and kept.tempo == usual.tempo and kept.cues == usual.cues
+    }
+  }
+}
+
+test "a slower tempo can keep any tune's hands, in no more steps" (size: u8) {
+  offers = offers_for(any_tune(2 + size % 7, short_and_long))
+  learned = offers.last() else return
+  for usual in offers {
+    kept = usual.with_hands(learned.hands) else panic("{usual.tempo} has no plan for them")
+    expect kept.plan.size <= learned.plan.size
+  }
+}
+
+test "kept hands hit every note in the plain model too, and every passage has them" (size: u8) {
+  set_time_limit(120s)
+  offers = offers_for(any_tune(2 + size % 7, short_and_long))
+  if offers.is_empty() { return }
+  hands = offers[Sim.below(offers.size)].hands
+  kept = offers.filter_map(usual => usual.with_hands(hands))
+  for whole in kept { check_every_passage(whole) }
+  expect modeled(kept[kept.size - 1]).hits.filter_map(hit => hit?.hand) == hands
+}
+
+test "every passage of a song has the hands that are kept from its slowest or fastest tempo" {
+  set_time_limit(120s)
+  offers = offers_for(tune.parse(each(Song.all).notes))
+  hands = offers[each(0, offers.size - 1)].hands
+  for whole in offers.filter_map(usual => usual.with_hands(hands)) { check_every_passage(whole) }
+}

@@ -27,13 +27,15 @@ type Draft {
 type Leg { previous: Size, presses: List<Press> }
 
 // Returns the presses in order of time, or none if it finds no way to reach every note on time.
-pub fn find_plan(cues: [Cue]) -> List<Press>? {
+// If `hands` is given, each note has to be played by its hand there.
+pub fn find_plan(cues: [Cue], hands: [Hand]? = none) -> List<Press>? {
   var drafts: List<Draft> = [
     Draft { rests: [Rest { spot: Hand.left.home }, Rest { spot: Hand.right.home }] },
   ]
   var legs_by_note = List<List<Leg>>()
-  for cue in cues {
-    extended = extend_all(drafts, cue)
+  for note, cue in cues {
+    extended =
+      extend_all(drafts, cue, if hands is some(given) { given[note..=note] } else { Hand.all })
     if extended.is_empty() { return none }
     drafts = extended.map(((draft, _)) => draft)
     legs_by_note.push(extended.map(((_, leg)) => leg))
@@ -77,13 +79,13 @@ pub fn cut_plan(plan: [Press], first_at: Int, last_at: Int, skipped_ms: Int) -> 
 // Of two drafts that are equally easy, the one that crosses the arms less is better.
 fn Draft.rank(self) -> (Int, Int) { (@effort.total(), @crossings) }
 
-// Tries the note with each hand after each draft. Two results are alike if the idle hand is on the
-// same spot, and then only the easier is kept. That hand has rested as long in both, since it must
-// have played the latest note on its spot.
-fn extend_all(drafts: [Draft], cue: Cue) -> List<(Draft, Leg)> {
+// Tries the note with each of `hands` after each draft. Two results are alike if the idle hand is
+// on the same spot, and then only the easier is kept. That hand has rested as long in both, since
+// it must have played the latest note on its spot.
+fn extend_all(drafts: [Draft], cue: Cue, hands: [Hand]) -> List<(Draft, Leg)> {
   var best = Map<(Hand, Spot), (Draft, Leg)>()
   for previous, draft in drafts {
-    for hand in Hand.all {
+    for hand in hands {
       route = draft.find_route(hand, cue) else continue
       next = draft.after(hand, route, cue)
       kind = (hand, next.rests[Int(hand.other())].spot)

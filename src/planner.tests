@@ -13,8 +13,8 @@ fn played(cues: [Cue], presses: [Press]) -> Run {
 }
 
 // Returns each note's hand and its number of steps, as in "L2 R0".
-fn hands_for(cues: [Cue]) -> Text? {
-  hits = played(cues, try find_plan(cues)).card.hits
+fn hands_for(cues: [Cue], given: [Hand]? = none) -> Text? {
+  hits = played(cues, try find_plan(cues, given)).card.hits
   hits
     .map(hit => if hit is some(strike) { "{strike.hand.letter}{strike.steps}" } else { "miss" })
     .join(" ")
@@ -120,4 +120,32 @@ test "with time for any trip, no choice of hands is easier, counting rushes" (
   plan = find_plan(cues) else panic("a slow tune can always be played")
   homes = [Cue { spot: :f5, at: 0 }, Cue { spot: :g5, at: 0 }]
   expect Way.of(played(cues, plan).card, usual_start).effort.total() == least_effort(homes, cues)
+}
+
+test "given hands are kept, though others would be easier" {
+  cues = evenly([:e4, :d_sharp4], 200)
+  expect hands_for(cues) == "R3 L2" and hands_for(cues, [Hand.left, Hand.right]) == "L5 R4"
+}
+
+test "given hands have no plan if they can't be in time, or if the other stick is on a note" {
+  // The left has to rebound from F5 and take a step, which is 250 ms.
+  both_left = [Hand.left, Hand.left]
+  expect hands_for(evenly([:f5, :c5], 250), both_left) == "L0 L1"
+  expect hands_for(evenly([:f5, :c5], 249), both_left) is none
+  expect hands_for(evenly([:f5, :g5], 5000), both_left) is none
+}
+
+test "with time to spare, given hands take the fewest steps around each other" (
+  notes: [(Spot, Hand); 6],
+) {
+  var spots = [Spot.f5, Spot.g5], hands = List<Hand>(), expected = List<Text>()
+  for (spot, wanted) in notes {
+    hand = if spots[Int(wanted.other())] == spot { wanted.other() } else { wanted }
+    steps = steps_around(spots[Int(hand)], spot, spots[Int(hand.other())])
+    spots[Int(hand)] = spot
+    hands.push(hand)
+    expected.push("{hand.letter}{steps}")
+  }
+
+  expect hands_for(evenly(notes.map(((spot, _)) => spot), 5000), hands) == expected.join(" ")
 }
