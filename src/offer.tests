@@ -163,17 +163,26 @@ test "a song keeps one tempo's hands at every other that they could be in time f
       expect (found is not none) == could_be_in_time(usual.cues, learned.hands)
       kept = found else continue
       expect kept.hands == learned.hands and kept.tempo == usual.tempo and kept.cues == usual.cues
+      expect kept.plan.size == learned.plan.size
     }
   }
 }
 
-test "a slower tempo can keep any tune's hands, in no more steps" (size: u8) {
+test "kept hands take no more steps at a slower tempo" (size: u8) {
   offers = offers_for(any_tune(2 + size % 7, short_and_long))
   learned = offers.last() else return
   for usual in offers {
-    kept = usual.with_hands(learned.hands) else panic("{usual.tempo} has no plan for them")
+    kept = usual.with_hands(learned.hands) else continue
     expect kept.plan.size <= learned.plan.size
   }
+}
+
+// The planner doesn't try every route, so very rarely it loses a tempo that the hands could play.
+test "kept hands can lack a plan at one tempo, and have one at the next" {
+  offers = offers_for(tune.parse("C5 D#5:2 D5:1/2 E4:1/4 E5:2 F5"))
+  learned = offers.first_where(usual => usual.tempo == 160) else panic("160 is offered")
+  lost = offers.filter(usual => usual.tempo <= 160 and usual.with_hands(learned.hands) is none)
+  expect lost.map(usual => Int(usual.tempo)) == [150]
 }
 
 test "kept hands hit every note in the plain model too, and every passage has them" (size: u8) {
