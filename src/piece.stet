@@ -1,14 +1,21 @@
-// A tune on the menu, with the tempos that it's offered at and the passage that's chosen for
-// practice.
-import ./offer { Offer, slowest_tempo }
+// A tune on the menu, with the tempos that it's offered at, the passage that's chosen for practice
+// and any lock on its hands.
+import ./offer { Offer, Tempo, slowest_tempo }
 import ./passage { Passage }
+import ./sticks { Hand }
 import ./tune
+
+// The easy hand for each note of a tune, as it was at `tempo`.
+pub data Lock { tempo: Tempo, hands: Frozen<List<Hand>> }
 
 pub type Piece {
   pub readonly title: Text,
+  // What's on offer now. A lock leaves out the tempos that have no plan for its hands.
   pub readonly offers: Frozen<List<Offer>>,
+  unlocked_offers: Frozen<List<Offer>>,
   chosen: Size,
   pub readonly passage: Passage,
+  pub readonly lock: Lock? = none,
 } where chosen < offers.size
 
 pub type Unplayable { pub message: Text }
@@ -20,7 +27,7 @@ pub fn Piece.new(title: Str, notes: Str) -> Piece {
   }
 
   parsed = tune.parse(notes) catch e { fail Unplayable { message: e.message() } }
-  offers = offer.offers_for(parsed)
+  offers = Frozen.of(offer.offers_for(parsed))
   if offers.is_empty() {
     fail Unplayable {
       message: "No way was found to reach every note in time, even at {slowest_tempo} beats a minute.",
@@ -31,7 +38,8 @@ pub fn Piece.new(title: Str, notes: Str) -> Piece {
   Piece {
     title,
     chosen: (offers.size - 1) / 4,
-    offers: Frozen.of(offers),
+    offers,
+    unlocked_offers: offers,
     passage: Passage.whole(parsed.notes.size),
   }
 }
@@ -52,4 +60,19 @@ pub fn Piece.speed_up(edit self) {
 
 pub fn Piece.slow_down(edit self) {
   if @chosen > 0 { @chosen -= 1 }
+}
+
+// Locks the hands as they are at the picked tempo, or unlocks them.
+pub fn Piece.toggle_lock(edit self) {
+  tempo = @offer().tempo
+  var offers = @unlocked_offers, lock: Lock? = none
+  if @lock is none {
+    hands = @offer().hands
+    offers = Frozen.of(@unlocked_offers.filter_map(usual => usual.with_hands(hands)))
+    lock = Lock { tempo, hands: Frozen.of(hands) }
+  }
+
+  chosen = offers.find_where(offered => offered.tempo == tempo)
+    else panic("the picked tempo is offered both ways")
+  self = Piece { ..self, offers, chosen, lock }
 }
