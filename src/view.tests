@@ -464,6 +464,7 @@ const all_keys: List<Text> = [
   up,
   home,
   end,
+  "m",
 ]
 
 test "no keys, waits or sizes make it panic" (actions: List<Action>) {
@@ -658,7 +659,7 @@ test "a long tune scrolls by whole lines, so that each hand is below its note" {
 
 test "the cursor and its number stay in view" (choices: List<u8>) {
   set_time_limit(120s)
-  keys = [up, down, down, down.repeat(4), left, right, home, end, "[", "]", "+", "-"]
+  keys = [up, down, down, down.repeat(4), left, right, home, end, "[", "]", "+", "-", "m"]
   var player = choosing_long_tune()
   for choice in choices.first_items(12) {
     player.press(keys[choice % keys.size])
@@ -938,4 +939,140 @@ test "misses in a passage don't move it, even if it's the whole tune" {
   player.finish()
   player.press(each("p", escape))
   expect player.sees("Notes {first} to {last} of 17 at 50") and player.sees("The cursor")
+}
+
+fn choosing_13_to_18() -> Player {
+  var player = choosing_greensleeves()
+  player.choose(13, 18)
+  player
+}
+
+// Reads Greensleeves' hands off the choosing screen, for notes that are counted from 1.
+fn Player.chooser_hands(edit self, first: Int, last: Int) -> Text {
+  lines = @screen().lines()
+  [lines[6], lines[9], lines[12]].join(" ").words().list()[first - 1..last].join(" ")
+}
+
+// Reads the review's easy row, for notes that are counted from 1. The first such line has totals.
+fn Player.easy_row(edit self, first: Int, last: Int) -> Text {
+  rows = @screen().lines().filter_map(line => line.strip_prefix("  Easy  "))
+  rows[1..].join(" ").words().list()[first - 1..last].join(" ")
+}
+
+test "locked hands are shown, hinted at, played and reviewed at a faster tempo" {
+  var player = choosing_13_to_18()
+  player.press("m+")
+  expect player.sees("Notes 13 to 18 of 37 at 60 beats a minute")
+  expect player.sees("Hands locked from 50")
+  expect player.chooser_hands(13, 18) == "L L R L L R" and player.chooser_hands(12, 12) == "R"
+  player.press("\r")
+  expect player.spots() == (:a4, :c5) and player.hints() == "1L 2L 3R"
+
+  player.press_at(500, "JJII")
+  player.press_at(4000, "F")
+  player.press_at(5000, "F")
+  player.press_at(6500, "H")
+  player.press_at(7000, "F")
+  player.press_at(7200, "WAW")
+  player.press_at(8000, "F")
+  player.press_at(10_000, "H")
+  player.finish()
+  expect player.sees("You   6 of 6 hit, 6 perfect, 7 steps, 0 rushed, 0 strays")
+  expect player.sees("You   L0   L0   R4   L0   L3   R0\n")
+  expect player.sees("Easy  L0   L0   R4   L0   L3   R0\n")
+}
+
+test "a run from the menu has the locked hands, and the rushed trips of its own tempo" {
+  (keys, tempo, row) = each(("m+", 60, "L3 R0 R4! L0 L0 R4"), ("m", 50, "L3 R0 R4 L0 L0 R4"))
+  var player = choosing_13_to_18()
+  player.press(keys)
+  player.press(escape)
+  expect player.sees("‹  {tempo} ›")
+  player.press("\r")
+  expect player.sees("0 of 37 hit") and player.spots() == (:f5, :g5)
+  player.finish()
+  expect player.easy_row(10, 15) == row
+}
+
+test "M again unlocks the hands, and leaves the tempo, the passage and the cursor" {
+  var player = choosing_13_to_18()
+  var never_locked = copy player
+  expect player.sees("m lock   Enter play")
+  player.press("m")
+  expect player.sees("Notes 13 to 18 of 37 at 50") and player.sees("The cursor is on note 18.")
+  expect player.sees("m unlock   Enter play   v view easy way   Esc menu")
+  player.press("+m")
+  never_locked.press("+")
+  expect player.app == never_locked.app and player.screen() == never_locked.screen()
+  expect player.sees("Notes 13 to 18 of 37 at 60") and player.sees("The cursor is on note 18.")
+  expect not player.sees("Hands locked") and player.chooser_hands(13, 18) == "R R L R R L"
+  player.press("\r")
+  expect player.spots() == (:c5, :b4)
+}
+
+test "hands that are locked at a fast tempo are kept at a slow one" {
+  var player = choosing_13_to_18()
+  player.press("+".repeat(7) + "M" + "-".repeat(7))
+  expect player.sees("at 50 beats a minute") and player.sees("Hands locked from 120")
+  player.press("\r")
+  expect player.spots() == (:c5, :b4)
+  player.finish()
+  expect player.easy_row(1, 6) == "R3 R0 L4 R0 L4 L4"
+}
+
+test "each tune has its own lock, which M in the menu doesn't change" {
+  var player = choosing_13_to_18()
+  player.press("m")
+  player.press(escape)
+  before = copy player.app
+  player.press("m")
+  expect player.app == before
+  player.press(up.repeat(3) + "p")
+  expect player.sees("Ode to Joy") and not player.sees("Hands locked")
+  player.press(escape)
+  player.press(down.repeat(3) + "p")
+  expect player.sees("Greensleeves") and player.sees("Hands locked from 50")
+}
+
+test "M does nothing in a run, a demonstration or a review" {
+  var player = choosing("C", 30)
+  player.press(each("", "m"))
+  player.press(each("\r", "v"))
+  if player.game().performer is :player and each(true, false) { player.finish() }
+  before = copy player.app
+  player.press(each("m", "M"))
+  expect player.app == before
+}
+
+test "a tempo that's picked in a review is retried and demonstrated with the locked hands" {
+  var player = choosing_13_to_18()
+  player.press("m\r")
+  player.finish()
+  player.press("+".repeat(9))
+  expect player.sees("Picked tempo: 80")  // The hands from 50 can't be in time at 90.
+  player.press(each("r", "v"))
+  expect player.sees("80 beats a minute") and player.hints() == "1L 2L 3R"
+  expect player.spots() == (:a4, :c5)
+}
+
+test "a locked note can still be struck with the other hand" {
+  var player = choosing("C5", 60)
+  player.press("m\rj")
+  player.press_at(4000, "h")
+  player.finish()
+  expect player.sees("You   1 of 1 hit") and player.sees("You   R1") and player.sees("Easy  L1")
+}
+
+test "each song's slowest hands can be played from the keyboard at their fastest tempo" {
+  set_time_limit(120s)
+  var player = Player.new()
+  player.press(down.repeat(each(0..player.app.pieces.size)) + left.repeat(30) + "p")
+  learned = copy player.app.piece().offer().hands
+  player.press("m" + "+".repeat(30))
+  player.press(escape)
+  player.play_the_plan()
+  expect player.sees("You   {learned.size} of {learned.size} hit") and player.sees("0 strays")
+  expect player.sees("as easily as the game's own way")
+  :review(shown) = player.app.screen else panic("the run has ended")
+  expect shown.comparison.played.trips.filter_map(trip => trip?.hand) == learned
 }

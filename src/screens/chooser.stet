@@ -3,16 +3,20 @@ import extra/term_ui as ui
 import extra/tui { Run }
 import /src/piece { Piece }
 import ./palette
+import ./shortcut
 import ./tempo
 
 const note_width = 5
 const note_height = 3
 
-const help: List<Text> = [
-  "› ‹: the cursor   L, R: the easy hand   ━: the passage",
-  "←→ note   ↑↓ line   Home End the tune's ends   [ first note   ] last note",
-  "{tempo.help}   Enter play   v view easy way   Esc menu",
-]
+fn help(piece: Piece) -> List<Text> {
+  toggle = if piece.lock is none { "lock" } else { "unlock" }
+  [
+    "› ‹: the cursor   L, R: the easy hand   ━: the passage",
+    "←→ note   ↑↓ line   Home End the tune's ends   [ first note   ] last note",
+    "{tempo.help}   m {toggle}   Enter play   v view easy way   Esc menu",
+  ]
+}
 
 pub fn show(edit piece: Piece, edit cursor: Size) {
   ui.column(gap: 1, padding: (2, 1), () => {
@@ -22,7 +26,14 @@ pub fn show(edit piece: Piece, edit cursor: Size) {
         Run { text: piece.passage.name(), style: palette.bright },
         Run { text: " at {piece.offer().tempo} beats a minute", style: palette.plain },
       ])
-      ui.label("The cursor is on note {cursor + 1}.")
+      locked = if piece.lock is some(lock) { "   Hands locked from {lock.tempo}" } else { "" }
+      ui.styled_text(
+        [
+          Run { text: "The cursor is on note {cursor + 1}.", style: palette.plain },
+          Run { text: locked, style: palette.bright },
+        ],
+        wraps: false,
+      )
     })
 
     ui.with_size((columns, rows) => {
@@ -37,11 +48,12 @@ pub fn show(edit piece: Piece, edit cursor: Size) {
       })
     })
 
-    ui.column(() => for line in help { ui.label(line, style: palette.faint) })
+    ui.column(() => for line in help(piece) { ui.label(line, style: palette.faint) })
   })
 
   if ui.is_pressed(:char('[')) { piece.choose(piece.passage.with_first(cursor)) }
   if ui.is_pressed(:char(']')) { piece.choose(piece.passage.with_last(cursor)) }
+  if shortcut.is_pressed('m') { piece.toggle_lock() }
   tempo.handle_keys(edit piece)
 }
 
