@@ -1076,3 +1076,34 @@ test "each song's slowest hands can be played from the keyboard at their fastest
   :review(shown) = player.app.screen else panic("the run has ended")
   expect shown.comparison.played.trips.filter_map(trip => trip?.hand) == learned
 }
+
+// The menu's rows that say "locked", with single spaces between their words.
+fn Player.locked_rows(edit self) -> List<Text> {
+  rows = @screen().lines().map(line => line.words().list().join(" "))
+  rows.filter(row => row.contains("locked"))
+}
+
+test "only a locked tune's row in the menu says so, and its fastest tempo is that of its hands" {
+  var player = choosing_13_to_18()
+  player.press("m+")
+  player.press(escape)
+  expect player.locked_rows() == ["Greensleeves locked 37 ‹ 60 › 80"]
+  player.press(right.repeat(9) + up)
+  expect player.locked_rows() == ["Greensleeves locked 37 80 80"]
+  player.press(down + "pm")
+  player.press(escape)
+
+  var never_locked = Player.new()
+  never_locked.press(down.repeat(5) + right.repeat(3))
+  expect player.screen() == never_locked.screen()
+}
+
+test "a long title doesn't hide that its tune is locked" {
+  var player = Player.new()
+  player.app.add(Piece.new(each("音", "x").repeat(100), "C E"))
+  player.press("p{"+".repeat(30)}m")
+  expect player.sees("Hands locked from 240")
+  player.press(escape)
+  [row] = player.locked_rows() else panic("just one tune is locked")
+  expect row.ends_with("… locked 2 ‹ 240 › 240")
+}

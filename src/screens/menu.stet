@@ -21,7 +21,17 @@ pub fn show(edit app: App) {
         + "time to travel and can't pass through each other, so plan which hand will be free."
     )
     app.selected = ui.table_list("tunes", columns, app.pieces.size, app.selected, (row, column) => {
-      ui.label(cell(app.pieces[row], column, row == app.selected), align: columns[column].align)
+      piece = app.pieces[row]
+      text = cell(piece, column, row == app.selected)
+      if column == 0 and piece.lock is not none {
+        // A long title is cut short, so that it can't push the word off the row.
+        ui.row(width: :fill, gap: 2, () => {
+          ui.label(text, width: :fill)
+          ui.label("locked")
+        })
+      } else {
+        ui.label(text, align: columns[column].align)
+      }
     })
 
     ui.column(() => {
