@@ -81,11 +81,23 @@ fn App.picked_offer(self) -> Offer {
   if @is_practising() { whole.for_passage(@piece().passage) } else { whole }
 }
 
+// If the piece is locked, the easy way has the locked hand on each of its notes.
+spec fn keeps_lock(shown: Offer, piece: Piece) -> Bool {
+  first = shown.excerpt?.passage.first else 0
+  if piece.lock is some(lock) {
+    every i in 0..shown.cues.size { shown.hands[i] == lock.hands[first + i] }
+  }
+}
+
 pub fn App.play(edit self, clock: Int) {
+  claim @screen is :stage(game) and keeps_lock(game.offer, @piece())
+
   @screen = :stage(Game.new(@picked_offer(), :player, clock))
 }
 
 pub fn App.demonstrate(edit self, clock: Int) {
+  claim @screen is :demonstration(game, _) and keeps_lock(game.offer, @piece())
+
   shown = Game.new(@picked_offer(), :demonstration, clock)
   @screen = :demonstration(shown, replace(edit @screen, :menu))
 }

@@ -41,6 +41,14 @@ pub spec fn Offer.is_for(self, tune: Tune) -> Bool {
   @cues.size == tune.notes.size and every i in 0..@cues.size { @cues[i].spot == tune.notes[i].spot }
 }
 
+// Both are the same run at the same tempo, though their easy ways may differ.
+pub spec fn Offer.has_notes_of(self, other: Offer) -> Bool {
+  @tempo == other.tempo
+    and @cues == other.cues
+    and @start == other.start
+    and @excerpt == other.excerpt
+}
+
 // Returns none if no workable plan was found.
 pub fn Offer.at_tempo(tune: Tune, tempo: Tempo) -> Offer? {
   claim if result is some(offer) { offer.tempo == tempo and offer.cues == cues_for(tune, tempo) }
@@ -69,6 +77,10 @@ fn Offer.checked(
 pub fn Offer.with_hands(self, hands: [Hand]) -> Offer? {
   require @excerpt is none and hands.size == @cues.size
 
+  // Only the easy way changes, and hands that it has already are never refused.
+  claim if result is some(offer) { offer.hands == hands and offer.has_notes_of(self) }
+  claim if @hands == hands { result == self }
+
   if @hands == hands { return self }
   plan = try planner.find_plan(@cues, hands)
   offer = Offer.checked(@tempo, @start, @cues, plan, none)
@@ -95,6 +107,7 @@ pub fn Offer.for_passage(self, passage: Passage) -> Offer {
   claim @leaves_on(:right, passage.first, result.start.right)
 
   // Practice never teaches other hands or steps than the whole tune's.
+  claim every i in 0..result.cues.size { result.hands[i] == @hands[passage.first + i] }
   claim every i in 0..result.cues.size {
     result.planned_card().hits[i] is some(hit)
       and @planned_card().hits[passage.first + i] is some(in_tune)
@@ -168,6 +181,7 @@ pub fn Offer.planned_card(self) -> Scorecard {
 // Returns the offers from slowest to fastest.
 pub fn offers_for(tune: Tune) -> List<Offer> {
   claim every offer in result { offer.is_for(tune) }
+  claim every offer in result { offer.excerpt is none }
 
   var offers = List<Offer>()
   for tempo in slowest_tempo..=fastest_tempo by tempo_step {

@@ -17,6 +17,19 @@ pub type Piece {
   pub readonly passage: Passage,
   pub readonly lock: Lock? = none,
 } where chosen < offers.size
+  // Each offer is for the whole tune, and not a passage of it.
+  claim every usual in @unlocked_offers { usual.excerpt is none }
+  // While it's locked, each tempo on offer has the locked hand on every note.
+  claim if @lock is some(lock) {
+    every offered in @offers { offered.hands == lock.hands.value }
+  }
+  // A lock adds no tempo, and changes no note, time or starting spot.
+  claim every offered in @offers {
+    any usual in @unlocked_offers { offered.has_notes_of(usual) }
+  }
+  // While it's unlocked, it has the very offers that it began with.
+  claim if @lock is none { @offers == @unlocked_offers }
+  claim every method { @unlocked_offers == old @unlocked_offers }
 
 pub type Unplayable { pub message: Text }
 
@@ -25,6 +38,8 @@ pub fn Piece.new(title: Str, notes: Str) -> Piece {
   claim if succeeds {
     every offered in result.offers { offered.is_for(tune.parse(notes)) }
   }
+
+  claim if succeeds { result.lock is none }
 
   parsed = tune.parse(notes) catch e { fail Unplayable { message: e.message() } }
   offers = Frozen.of(offer.offers_for(parsed))
@@ -50,20 +65,32 @@ pub fn Piece.fastest(self) -> read Offer { @offers[@offers.size - 1] }
 
 pub fn Piece.choose(edit self, passage: Passage) {
   require passage.note_count == @passage.note_count
+  claim @lock == old @lock
 
   @passage = passage
 }
 
 pub fn Piece.speed_up(edit self) {
+  claim @lock == old @lock
+
   if @chosen + 1 < @offers.size { @chosen += 1 }
 }
 
 pub fn Piece.slow_down(edit self) {
+  claim @lock == old @lock
+
   if @chosen > 0 { @chosen -= 1 }
 }
 
 // Locks the hands as they are at the picked tempo, or unlocks them.
 pub fn Piece.toggle_lock(edit self) {
+  claim (@lock is none) == (old @lock is not none)
+  claim if @lock is some(lock) {
+    lock.tempo == (old self).offer().tempo and lock.hands.value == (old self).offer().hands
+  }
+
+  claim @offer().tempo == (old self).offer().tempo and @passage == old @passage
+
   tempo = @offer().tempo
   var offers = @unlocked_offers, lock: Lock? = none
   if @lock is none {
