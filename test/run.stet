@@ -41,18 +41,21 @@ fn main() {
   terminal.add("\x1b".bytes)
   wait_for(terminal, edit screen, "Fastest")
 
-  // Practise its last two notes.
+  // Practise its last two notes, with its hands locked.
   terminal.add("p".bytes)
   wait_for(terminal, edit screen, "Notes 1 to 2000 of 2000")
   terminal.add("\x1b[F\x1b[D[".bytes)
   wait_for(terminal, edit screen, "Notes 1999 to 2000 of 2000")
   wait_for(terminal, edit screen, "›A4‹")
+  terminal.add("m-".bytes)
+  wait_for(terminal, edit screen, "Hands locked from")
   terminal.add("\r".bytes)
   wait_for(terminal, edit screen, "0 of 2 hit")
   terminal.add("\x1b".bytes)
   wait_for(terminal, edit screen, "The cursor is on note 1999.")
   terminal.add("\x1b".bytes)
   wait_for(terminal, edit screen, "Fastest")
+  wait_for(terminal, edit screen, "locked    2000")
   terminal.add("q".bytes)
 
   // Read to the end, since it can't end while the terminal's buffer is full.
