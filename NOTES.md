@@ -68,10 +68,7 @@
   started it.
 - At the fastest or slowest tempo, the keys that would go further do nothing. When another tempo is
   picked, a review still shows the run as it was played, and its R, V and P use the picked one.
-- M on the choosing screen locks the easy hands of the whole tune, as they are at the picked tempo,
-  or unlocks them. Neither changes the picked tempo, the passage or the cursor.
-- A locked tune is offered at those of its usual tempos at which the planner finds a way for the
-  locked hands, and the menu's fastest tempo is the fastest of those. Its steps and rushed trips are
-  worked out for the tempo being played.
+- A lock never adds a tempo that the unlocked tune isn't offered at. The tempo keys skip any that it
+  leaves out.
 - While a tune is locked, a run is judged against the locked easy way. So other hands may be called
   easier than the game's own way.

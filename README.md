@@ -36,6 +36,7 @@ after. Otherwise each tune keeps the passage that it had, which at first is all 
 |-|-|
 | ← → ↑ ↓ Home End | Move the cursor by a note, by a line, or to an end of the tune |
 | `[` and `]`      | Make the cursor's note the first or the last |
+| m                | Lock or unlock the tune's hands |
 | Enter            | Play the passage |
 | v                | View its easy way |
 | Esc              | Go to the menu |
@@ -48,7 +49,23 @@ has its easy hand beside it, so `1L` means that the next note is for the left.
 In the review, r replays the passage and Esc goes back to choosing. To work the tempo up, press `+`
 or `=` for the next faster one, or `-` for the next slower, in the menu, the choosing screen or any
 review. A tune and its passage share that tempo. Another tempo may have other easy hands, and so
-other starting spots.
+other starting spots, unless you lock the hands.
+
+## Locking the hands
+To keep the hands that you've learned while you change the tempo, press m on the choosing screen. It
+locks the easy hand of every note in the tune, as it is at the picked tempo, and m again unlocks
+them. The picked tempo, the passage and the cursor stay as they are. The screen then says, for
+example, `Hands locked from 50`, and the tune's row in the menu says `locked`. Each tune has its own
+lock, which lasts until you unlock it or quit.
+
+While a tune is locked, its easy way has those hands at every tempo: on the choosing screen, in hints,
+starting spots, demonstrations and reviews, and in runs from the menu. Its steps and rushed trips are
+worked out for the tempo being played. You may still strike any note with either hand.
+
+Hands that are easy at a slow tempo may not reach their notes in time at a fast one. A tempo at which
+the game finds no way for the locked hands can't be picked until you unlock them, and the menu shows
+the fastest that's left. Greensleeves goes up to 120, but only to 80 with its hands from 50. To learn
+hands that work all the way up, lock them at the fastest tempo and then slow down.
 
 ## Your own tunes
 Press t in the menu to type a list of notes, or name a file that holds one:
@@ -90,6 +107,12 @@ A passage, once it has been chosen and its tempo picked:
 - Each stick starts on the last note that the whole tune's easy way gives it before the passage, or
   on its usual spot if there's none.
 
+A lock, once the screen has passed on the key:
+- It holds the easy hands of the whole tune at the picked tempo. Locking and unlocking keep the
+  picked tempo and the passage, and changing either of those keeps the lock.
+- It adds no tempo, and changes no note or time. A tune starts unlocked, and whenever it's unlocked
+  it has the very tempos and easy ways that it began with.
+
 The proofs are about calls that return, so they don't rule out a panic.
 
 ### Checked at run time
@@ -101,6 +124,10 @@ program would panic.
 A passage's plan gets the same check each time it's started, from its own starting spots. Those spots
 are also checked to be different, and each note to have the same hand and steps as in the whole tune.
 It's proved that these checks can't be skipped. That every passage passes them is only tested.
+
+A plan for locked hands is played through too, and checked to have the locked hand on every note.
+It's proved that this can't be skipped: each tempo of a locked tune has those hands, and so does the
+easy way of each run or demonstration, whole or of a passage. That the plans pass is only tested.
 
 ### Only tested
 - Keys that wait for a busy stick: that they're carried out in turn and on time, which are dropped,
@@ -114,6 +141,10 @@ It's proved that these checks can't be skipped. That every passage passes them i
 - That a passage's plan passes its checks. Every passage of each built-in tune, and of generated
   ones, is tried at every offered tempo. Some are played in the plain model, and some by their keys.
 - Choosing a passage, setting it around a miss, picking its tempo, and where each screen leads.
+- Which tempos a lock keeps, and that its easy ways take few steps. A built-in tune loses only those
+  at which the hands couldn't be in time even going straight. Another tune may rarely lose one that
+  could be played, or take more steps than it needs, since the planner doesn't try every route.
+- That M locks only the tune on the choosing screen, and leaves the cursor where it is.
 - Reading note lists, and timing notes from the tempo. That the reason for refusing a word fits on
   the screen.
 - That a demonstration follows the plan.
