@@ -79,62 +79,63 @@ from C4 to G#5. `-` is a rest. Each lasts a beat, unless it ends in a length suc
 
 ## How sure it is
 ### Proved
+These are rules of the game behind the screens. That a screen passes on your keys and choices, and
+draws the result, is only tested. The proofs also don't rule out a panic, which stops the program.
+
 The sticks:
 - They never occupy the same spot, counting both ends of a step that's under way.
 - A step starts where the stick was, goes to the next spot in the direction asked for, and takes
   150 ms. Only the rim or the other stick stops it. A stick never jumps, or acts while it's busy.
 
-Keys and strikes, from the point where the screen has passed a key to the game:
-- A key that's pressed for a stick reaches it once, timed by the clock and not by the last frame. A
-  free stick obeys at once. In a pause, keys and time change nothing.
-- A strike key makes at most one strike, now or later. A step's key makes none, and nor does waiting.
+Keys and strikes:
+- A stick's key reaches it once, at the time that it was pressed. A free stick obeys at once. In a
+  pause, keys and time change nothing.
+- A strike key makes at most one strike. A step's key makes none, and nor does waiting.
 - What's scored is the hand, spot and time of the stick that struck.
-- A strike that lands claims one note if an unclaimed note on its spot is due within 220 ms, and is
-  one stray otherwise. If any is within 90 ms, it claims the nearest, or the earlier in a tie, and
-  is perfect. Otherwise it claims the earliest, so it's never judged early while it's late for a note
-  that it could claim. A hit is never taken back, and no note is claimed twice.
+- A strike claims one note if an unclaimed note on its spot is due within 220 ms, and is one stray
+  otherwise. If any is within 90 ms, it claims the nearest, or the earlier in a tie, and is perfect.
+  Otherwise it claims the earliest.
+- You're never judged early while you're late for a note that the strike could claim.
+- A hit is never taken back, and no note is claimed twice.
 
 Tempos and the review:
-- A tempo's notes are those of the tune that was read, in order. A run's notes, and the spots that
-  its sticks start on, are the ones that its plan was checked against.
-- The record that the review is drawn from gives each note the hand that claimed it, and has the
-  run's own numbers of strays, perfect hits and steps that led to hits. Beside those are the hands of
-  the tempo's plan, which miss no note.
+- At every tempo, a tune has all the notes that were read from its list, in order.
+- A run has the notes and starting spots that go with its easy way.
+- The review has the hand that you hit each note with, and your numbers of strays and perfect hits.
+  Its total of steps is the sum of your hits' steps. Counting each hit's steps is only tested.
+- Beside your hands are those of that run's easy way, which misses no note.
 
-A passage, once it has been chosen and its tempo picked:
-- It has just those notes of the tune. The first is due at 4000 ms, and the others are spaced exactly
-  as in the whole tune.
+A passage:
+- It has just the notes from its first to its last. The first is due after four seconds, and the
+  others are spaced exactly as in the whole tune.
 - Each stick starts on the last note that the whole tune's easy way gives it before the passage, or
   on its usual spot if there's none.
 
-A lock, once the screen has passed on the key:
+A lock:
 - It holds the easy hands of the whole tune at the picked tempo. Locking and unlocking keep the
   picked tempo and the passage, and changing either of those keeps the lock.
 - It adds no tempo, and changes no note or time. A tune starts unlocked, and whenever it's unlocked
   it has the very tempos and easy ways that it began with.
 
-The proofs are about calls that return, so they don't rule out a panic.
-
 ### Checked at run time
-Before a tempo is offered, the game plays its plan through under the same rules as yours, and every
-note has to be hit at exactly its time, with no strays. It's proved that this check can't be skipped,
-and that a plan which passes does just that. If the planner ever proposed one that didn't, the
-program would panic.
+The game checks each easy way before you're given it, and panics if a check fails:
+- It plays the easy way through, under the same rules as yours. Every note has to be hit at exactly
+  its time, with no strays.
+- In a passage, the sticks have to start on different spots, and each note has to have the same hand
+  and number of steps as in the whole tune.
+- While a tune is locked, every note has to have its locked hand. That goes for each tempo, run and
+  demonstration, of the whole tune or of a passage.
 
-A passage's plan gets the same check each time it's started, from its own starting spots. Those spots
-are also checked to be different, and each note to have the same hand and steps as in the whole tune.
-It's proved that these checks can't be skipped. That every passage passes them is only tested.
-
-A plan for locked hands is played through too, and checked to have the locked hand on every note.
-It's proved that this can't be skipped: each tempo of a locked tune has those hands, and so does the
-easy way of each run or demonstration, whole or of a passage. That the plans pass is only tested.
+It's proved that these checks can't be skipped. That every easy way passes them is only tested. So is
+the play-through itself: that it presses the easy way's keys, from the spots that you start on.
 
 ### Only tested
 - Keys that wait for a busy stick: that they're carried out in turn and on time, which are dropped,
   and that the left hand wins a tie. So is the count of steps that each hit is given. Generated keys
   for both hands are compared with a plain model of the rules, in src/model.tests.
-- That the screen starts the tune and tempo that were picked, passes on each key once, as the right
-  command, and pauses for Space, Ctrl-Z or a small terminal. That capitals work as small letters do.
+- That the screen starts the tune, passage and tempo that were picked, passes on each key once, as
+  the right command, and pauses for Space, Ctrl-Z or a small terminal. That capitals work as small
+  letters do.
 - That plans are found and are easy. For short, slow tunes they're compared with every choice of
   hands. The plans for generated tunes are played in the plain model, and each built-in tune is
   played by its keys at its fastest tempo.
@@ -144,7 +145,8 @@ easy way of each run or demonstration, whole or of a passage. That the plans pas
 - Which tempos a lock keeps, and that its easy ways take few steps. A built-in tune loses only those
   at which the hands couldn't be in time even going straight. Another tune may rarely lose one that
   could be played, or take more steps than it needs, since the planner doesn't try every route.
-- That M locks only the tune on the choosing screen, and leaves the cursor where it is.
+- That M locks only the tune on the choosing screen, and leaves the cursor where it is. That the lock
+  lasts through runs and from screen to screen.
 - Reading note lists, and timing notes from the tempo. That the reason for refusing a word fits on
   the screen.
 - That a demonstration follows the plan.
