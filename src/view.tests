@@ -1107,3 +1107,30 @@ test "a long title doesn't hide that its tune is locked" {
   [row] = player.locked_rows() else panic("just one tune is locked")
   expect row.ends_with("… locked 2 ‹ 240 › 240")
 }
+
+// Presses each group of keys at its time, and lets the run end.
+fn Player.perform(edit self, keys: [(Int, Str)]) {
+  for (time, group) in keys { @press_at(time, group) }
+  @finish()
+}
+
+test "late strikes on repeated notes leave the steps with the first, though it's claimed second" {
+  var player = playing("E:1/4 E:1/4", 120)
+  player.perform([(500, "IIL"), (4080, "H"), (4205, "H")])
+  expect player.sees("You   R3   R0\n")
+  expect player.sees("You   2 of 2 hit, 1 perfect, 3 steps, 0 rushed, 0 strays")
+  expect player.sees("Every note, and as easily as the game's own way.")
+}
+
+test "a trip to repeated notes is still rushed if the first of them left too little time" {
+  var player = playing("G5 E:1/4 E:1/4", 120)
+  player.perform([(4000, "H"), (4010, "IIL"), (4580, "H"), (4705, "H")])
+  expect player.sees("You   R0   R3!  R0\n")
+  expect player.sees("You   3 of 3 hit, 2 perfect, 3 steps, 1 rushed")
+}
+
+test "a repeated note that's missed gets none of the steps" {
+  var player = playing("E:1/4 E:1/4 E:1/4", 120)
+  player.perform([(500, "IIL"), (4080, "H"), (4205, "H")])
+  expect player.sees("You   miss R3   R0\n")
+}
