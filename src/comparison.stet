@@ -1,6 +1,6 @@
 // Sets the player's choice of hands beside the easy one that the game worked out.
 import ./effort { Effort }
-import ./scorecard { Cue, Scorecard }
+import ./scorecard { Cue, Scorecard, Strike }
 import ./sticks { Hand, Start }
 
 // The hand that played a note, and how it got there from its last note.
@@ -19,11 +19,31 @@ spec fn is_perfect(card: Scorecard, note: Int) -> Bool {
   card.hits.get(note) is some(some(hit)) and -90 <= hit.at - card.cues[note].at <= 90
 }
 
+// One hand hit the note `first`, and then the note `second`, with no step between the two strikes.
+spec fn stays_put(hits: [Strike?], first: Int, second: Int) -> Bool {
+  hits[first] is some(a)
+    and hits[second] is some(b)
+    and a.hand == b.hand
+    and a.at < b.at
+    and every i in 0..hits.size {
+      if i != first and hits[i] is some(hit) and hit.hand == a.hand and a.at <= hit.at <= b.at {
+        hit.steps == 0
+      }
+    }
+}
+
 pub fn Way.of(card: Scorecard, start: Start) -> Way {
   // Each note is shown with the hand that claimed it, and a miss as a miss.
   claim result.trips.size == card.hits.size
   claim every i in 0..card.hits.size { result.trips[i]?.hand == card.hits[i]?.hand }
   claim every i in 0..card.hits.size { result.trips[i]?.steps == card.hits[i]?.steps }
+
+  // If a hand hits two notes without moving between them, the later note has no steps.
+  claim every a in 0..card.hits.size {
+    every b in 0..card.hits.size {
+      if stays_put(card.hits, a, b) { result.trips[max(a, b)]?.steps == 0 }
+    }
+  }
 
   // The totals are those of the hits on the card.
   claim result.effort.steps == card.hits.sum(hit => hit?.steps else 0)

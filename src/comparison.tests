@@ -1,4 +1,6 @@
-import ./pan { Spot }
+import sim
+import ./pan { Direction, Spot }
+import ./run { Run }
 import ./scorecard { Cue, Strike }
 import ./sticks { usual_start }
 
@@ -85,4 +87,43 @@ test "the hands are blamed just if they'd be harder even without detours" (notes
   played = way_through(notes.map(note => (note.spot, note.played_hand, Int(note.detours % 3) * 2)))
   expect (Comparison { played, easy }.verdict() is :harder)
     == (straight.effort.total() > easy.effort.total())
+}
+
+// A time that a stick spent on one spot, the steps that it had taken by then, and what it hit
+// there.
+data Stay { steps_so_far: Int, notes: List<Size> = [] }
+
+// The notes are quick, often repeated and near the sticks, so that many are claimed out of order.
+test "whatever is pressed, the steps to a spot go to the earliest note that's hit there" (
+  length: u8,
+) {
+  spots: List<Spot> = [:f5, :f5, :f5, :c5, :g5, :g5, :g5]
+  var run = Run.new(List.filled_by(200, i => Cue { spot: sim.one_of(spots), at: i * 60 }))
+  var stays = Hand.all.map(_ => List.filled(1, Stay { steps_so_far: 0 }))
+  for _ in 0..60 + length % 60 {
+    hand = sim.one_of(Hand.all)
+    run.advance_to(max(run.now(), run.sticks.of(hand).free_at) + sim.one_of([0, 0, 30, 80]))
+    was = copy run
+    run.press(hand, if Sim.below(2) == 0 { :strike } else { :step(sim.one_of(Direction.all)) })
+
+    edit own = stays[Int(hand)]
+    if run.sticks.of(hand).spot != was.sticks.of(hand).spot {
+      own.push(Stay { steps_so_far: own.size })
+    }
+
+    for note, hit in run.card.hits {
+      if hit != was.card.hits[note] { own[own.size - 1].notes.push(note) }
+    }
+  }
+
+  var expected = List.filled(run.card.cues.size, 0)
+  for own in stays {
+    var counted = 0
+    for stay in own {
+      earliest = stay.notes.min() else continue
+      expected[earliest] = stay.steps_so_far - replace(edit counted, stay.steps_so_far)
+    }
+  }
+
+  expect Way.of(run.card, usual_start).trips.map(trip => trip?.steps else 0) == expected
 }
