@@ -21,6 +21,8 @@
    way does at that tempo.
 9. While a tune is locked, every easy way that I'm shown for it has the locked hand on every note.
 10. An unlocked tune behaves as if it had never been locked.
+11. If a hand hits two notes without moving between them, the review never gives the later note any
+    steps.
 
 ## Other rules
 - The note lists that SPEC.md calls "supplied" are the built-in tunes and a file that's named on the
@@ -39,6 +41,8 @@
 - The planner has to find a workable, easy way, but not every playable tempo or the very easiest way.
   It never moves a stick just to clear a path, and doesn't try every route. So a player may do better
   than it does, and a tempo that could be played may not be offered.
+- When a hand hits several notes without moving between them, the steps that brought it there belong
+  to the earliest of those notes, whichever was claimed first.
 - Effort is the steps taken on the way to hits, even those before a stray, plus two for each rushed
   trip. A trip is rushed if it takes over half the time since that hand's last note, or since the
   start of the run if it's that hand's first. Only a run with no misses is judged on effort. The

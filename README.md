@@ -103,6 +103,7 @@ Tempos and the review:
 - A run has the notes and starting spots that go with its easy way.
 - The review has the hand that you hit each note with, and your numbers of strays and perfect hits.
   Its total of steps is the sum of your hits' steps. Counting each hit's steps is only tested.
+- If a hand hits two notes with no step counted between them, the review gives the later note none.
 - Beside your hands are those of that run's easy way, which misses no note.
 
 A passage:
@@ -150,6 +151,7 @@ the play-through itself: that it presses the easy way's keys, from the spots tha
 - Reading note lists, and timing notes from the tempo. That the reason for refusing a word fits on
   the screen.
 - That a demonstration follows the plan.
-- The review's rushed trips, its verdict, and its count of hands that agree.
+- The review's rushed trips, its verdict, and its count of hands that agree. That when notes are
+  claimed out of order, the steps to a spot go to the earliest note that's hit there.
 - All that's drawn: the sticks, the word that's shown for a strike, the numbers and hints on the
   pan, the lane, the menu, the choosing screen and the review.
