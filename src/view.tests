@@ -1134,3 +1134,40 @@ test "a repeated note that's missed gets none of the steps" {
   player.perform([(500, "IIL"), (4080, "H"), (4205, "H")])
   expect player.sees("You   miss R3   R0\n")
 }
+
+const unlock_notice = "Unlock to go above"
+
+test "where a lock stops the tempo, the choosing screen, the review and the menu say so" {
+  var player = in_chooser()
+  player.press("m+")
+  expect player.sees("at 60 beats a minute") and not player.sees(unlock_notice)
+  player.press("+")
+  expect player.sees("at 70 beats a minute") and player.sees("Unlock to go above 70")
+  at_the_limit = player.screen()
+  player.press("+")
+  expect player.screen() == at_the_limit
+
+  player.press(escape)
+  player.press("\r")
+  player.finish()
+  expect player.sees("Picked tempo: 70") and player.sees("Unlock to go above 70")
+  player.press("-")
+  expect player.sees("Picked tempo: 60") and not player.sees(unlock_notice)
+
+  player.press("+")
+  player.press(escape)
+  expect player.sees("‹  70 ›") and player.sees("Unlock to go above 70")
+  player.press(down)
+  expect not player.sees(unlock_notice)
+  player.press(up + "pm")
+  expect not player.sees(unlock_notice)
+  player.press("+")
+  expect player.sees("at 80 beats a minute")
+
+  player.press("+".repeat(6) + "m")
+  expect player.sees("Hands locked from 140") and not player.sees(unlock_notice)
+  for key in "-".repeat(11).chars {
+    player.press("{key}")
+    expect not player.sees(unlock_notice)
+  }
+}
