@@ -1171,3 +1171,51 @@ test "where a lock stops the tempo, the choosing screen, the review and the menu
     expect not player.sees(unlock_notice)
   }
 }
+
+// Expects the notice just if + does nothing here, though the unlocked tune goes up to `fastest`.
+fn Player.expect_notice_if_stopped(edit self, fastest: Int) {
+  picked = @app.piece().offer().tempo
+  var hurried = copy self
+  hurried.press("+")
+  is_stopped = hurried.app.piece().offer().tempo == picked and picked < fastest
+  expect @sees(unlock_notice) == is_stopped and @sees("{unlock_notice} {picked}\n") == is_stopped
+}
+
+test "on each screen with tempo keys, + works or says why not, up to the tune's fastest" (
+  song: u8,
+  choices: List<u8>,
+) {
+  set_time_limit(120s)
+  var player = Player.new()
+  player.press(down.repeat(song % player.app.pieces.size))
+  fastest = player.app.piece().fastest().tempo
+  player.press("pm")
+  player.choose(1, 1)
+  keys = ["+", "+".repeat(30), "-", "---", "m"]
+  for choice in choices.first_items(4) {
+    player.press(keys[choice % keys.size])
+    player.expect_notice_if_stopped(fastest)
+
+    var in_menu = copy player, reviewing = copy player
+    in_menu.press(escape)
+    in_menu.expect_notice_if_stopped(fastest)
+    reviewing.press("\r")
+    reviewing.finish()
+    reviewing.expect_notice_if_stopped(fastest)
+  }
+}
+
+test "a long tune, a long title and a full menu push neither the notice nor the help off the screen" {
+  var player = Player.new()
+  for _ in 0..20 { player.app.add(Piece.new("Short", "C")) }
+  player.app.add(Piece.new("音".repeat(100), "E D C:2 " + "C:1/2 ".repeat(100)))
+  player.press("p{"-".repeat(30)}m{"+".repeat(30)}{end}")
+  expect player.sees("Unlock to go above 70") and player.sees("Hands locked from 30")
+  expect player.sees("Esc menu")
+  player.expect_cursor()
+  player.press("\r")
+  player.finish()
+  expect player.sees("Picked tempo: 70") and player.sees("Unlock to go above 70")
+  for _ in 0..2 { player.press(escape) }
+  expect player.sees("p practise a passage") and player.sees("Unlock to go above 70")
+}
