@@ -1,10 +1,7 @@
 # Notes
 
 ## Open questions
-- What should happen at a tempo that's too fast for the locked hands? The ticket keeps them
-  "whichever tempo I pick", but Greensleeves' hands from 50 can't reach their notes in time above 80,
-  though the tune goes up to 120. Offering 90 would break rule 1, 6 or 9. So for now such a tempo
-  can't be picked until the tune is unlocked.
+None.
 
 ## Rules that must always hold
 1. If I'm offered a tempo, I can hit every note at it: the game has found a way, with the same

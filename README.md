@@ -67,6 +67,9 @@ the game finds no way for the locked hands can't be picked until you unlock them
 the fastest that's left. Greensleeves goes up to 120, but only to 80 with its hands from 50. To learn
 hands that work all the way up, lock them at the fastest tempo and then slow down.
 
+When you've picked the fastest tempo that a lock leaves, and the unlocked tune has a faster one, the
+choosing screen, reviews and the menu say so, as in `Unlock to go above 80`.
+
 ## Your own tunes
 Press t in the menu to type a list of notes, or name a file that holds one:
 
@@ -147,7 +150,7 @@ the play-through itself: that it presses the easy way's keys, from the spots tha
   at which the hands couldn't be in time even going straight. Another tune may rarely lose one that
   could be played, or take more steps than it needs, since the planner doesn't try every route.
 - That M locks only the tune on the choosing screen, and leaves the cursor where it is. That the lock
-  lasts through runs and from screen to screen.
+  lasts through runs and from screen to screen. When `Unlock to go above` is shown.
 - Reading note lists, and timing notes from the tempo. That the reason for refusing a word fits on
   the screen.
 - That a demonstration follows the plan.

@@ -63,6 +63,12 @@ pub fn Piece.offer(self) -> read Offer { @offers[@chosen] }
 
 pub fn Piece.fastest(self) -> read Offer { @offers[@offers.size - 1] }
 
+// Whether the picked tempo is the fastest that a lock leaves, though the tune has a faster one.
+pub fn Piece.is_held_back(self) -> Bool {
+  tempo = @offer().tempo
+  tempo == @fastest().tempo and @unlocked_offers.any(usual => usual.tempo > tempo)
+}
+
 pub fn Piece.choose(edit self, passage: Passage) {
   require passage.note_count == @passage.note_count
   claim @lock == old @lock

@@ -12,7 +12,6 @@ import ./screens/tempo
 // This runs again after every key or timer, so the screens change the state only inside handlers.
 pub fn show(edit app: App) {
   title = app.piece().title
-  picked_tempo = app.piece().offer().tempo
   match edit app.screen {
     :menu => menu.show(edit app)
     :composer => composer.show(edit app)
@@ -31,7 +30,7 @@ pub fn show(edit app: App) {
     }
     // None of a stick's keys does anything here, since the player may still be pressing them.
     :review(finished) => {
-      review.show(finished, title, picked_tempo)
+      review.show(finished, app.pieces[app.selected])
       tempo.handle_keys(edit app.piece())
       if shortcut.is_pressed('p') { app.choose_passage() }
       if shortcut.is_pressed('r') { app.play(ui.elapsed().ms()) }

@@ -5,6 +5,7 @@ import ./pan { Spot }
 import ./piece { Piece }
 import ./run { Press, Run }
 import ./scorecard { Strike }
+import ./songs { Song }
 import ./tune { Problem }
 
 const escape = "\x1b"
@@ -1208,9 +1209,9 @@ test "on each screen with tempo keys, + works or says why not, up to the tune's 
 test "a long tune, a long title and a full menu push neither the notice nor the help off the screen" {
   var player = Player.new()
   for _ in 0..20 { player.app.add(Piece.new("Short", "C")) }
-  player.app.add(Piece.new("音".repeat(100), "E D C:2 " + "C:1/2 ".repeat(100)))
-  player.press("p{"-".repeat(30)}m{"+".repeat(30)}{end}")
-  expect player.sees("Unlock to go above 70") and player.sees("Hands locked from 30")
+  player.app.add(Piece.new("音".repeat(100), Song.buns.notes + " C:1/2".repeat(100)))
+  player.press("pm{"+".repeat(30)}{end}")
+  expect player.sees("Unlock to go above 70") and player.sees("Hands locked from 50")
   expect player.sees("Esc menu")
   player.expect_cursor()
   player.press("\r")

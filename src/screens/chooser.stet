@@ -48,7 +48,10 @@ pub fn show(edit piece: Piece, edit cursor: Size) {
       })
     })
 
-    ui.column(() => for line in help(piece) { ui.label(line, style: palette.faint) })
+    ui.column(() => {
+      if piece.is_held_back() { ui.styled_text([tempo.notice(piece)]) }
+      for line in help(piece) { ui.label(line, style: palette.faint) }
+    })
   })
 
   if ui.is_pressed(:char('[')) { piece.choose(piece.passage.with_first(cursor)) }

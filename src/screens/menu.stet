@@ -1,5 +1,6 @@
 // The screen on which the player picks a tune and a tempo.
 import extra/term_ui as ui
+import extra/tui { Run }
 import /src/app { App }
 import /src/piece { Piece }
 import ./palette
@@ -39,7 +40,13 @@ pub fn show(edit app: App) {
         "↑↓ tune   ←→ tempo   Enter play   v view easy way   t type notes   q quit",
         style: palette.faint,
       )
-      ui.label("{tempo.help}   p practise a passage", style: palette.faint)
+      ui.styled_text(
+        [
+          Run { text: "{tempo.help}   p practise a passage   ", style: palette.faint },
+          tempo.notice(app.piece()),
+        ],
+        wraps: false,
+      )
     })
   })
 

@@ -3,7 +3,8 @@ import extra/term_ui as ui
 import extra/tui { Run, Style }
 import /src/app { Review }
 import /src/comparison { Trip, Way }
-import /src/offer { Offer, Tempo }
+import /src/offer { Offer }
+import /src/piece { Piece }
 import ./palette
 import ./tempo
 
@@ -11,11 +12,11 @@ const margin = 2
 const heading_width = 6
 const note_width = 5
 
-pub fn show(review: Review, title: Str, picked: Tempo) {
+pub fn show(review: Review, piece: Piece) {
   comparison = review.comparison
   ui.column(gap: 1, padding: (margin, 1), () => {
     ui.column(() => {
-      show_title(title, review.offer)
+      show_title(piece.title, review.offer)
       ui.text(comparison.verdict().message, style: palette.bright)
     })
 
@@ -40,7 +41,8 @@ pub fn show(review: Review, title: Str, picked: Tempo) {
       )
       ui.styled_text([
         Run { text: "{tempo.help}   ", style: palette.faint },
-        Run { text: "Picked tempo: {picked}", style: palette.strong },
+        Run { text: "Picked tempo: {piece.offer().tempo}   ", style: palette.strong },
+        tempo.notice(piece),
       ])
     })
   })

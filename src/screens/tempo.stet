@@ -1,8 +1,16 @@
 // The keys that pick a tempo, which are the same on each screen that has them.
 import extra/term_ui as ui
+import extra/tui { Run }
 import /src/piece { Piece }
+import ./palette
 
 pub const help = "+ = faster   - slower"
+
+// Says why + does nothing, if that's because of a lock. Otherwise it's empty.
+pub fn notice(piece: Piece) -> Run {
+  text = if piece.is_held_back() { "Unlock to go above {piece.offer().tempo}" } else { "" }
+  Run { text, style: palette.bright }
+}
 
 pub fn handle_keys(edit piece: Piece) {
   // On most keyboards, = is + without Shift.
