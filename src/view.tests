@@ -1220,3 +1220,68 @@ test "a long tune, a long title and a full menu push neither the notice nor the 
   for _ in 0..2 { player.press(escape) }
   expect player.sees("p practise a passage") and player.sees("Unlock to go above 70")
 }
+
+test "slowing down under a lock stops at each tempo, and the locked routes can be played there" {
+  var player = choosing("C5 D#5:2 D5:1/2 E4:1/4 E5:2 F5", 170)
+  player.press("m")
+  for tempo in [160, 150, 140] {
+    player.press("-")
+    expect player.sees("at {tempo} beats a minute")
+  }
+
+  player.press("+")
+  player.press(escape)
+  player.press("\r")
+  player.perform([
+    (500, "JW"),
+    (4000, "H"),
+    (4020, "LLII"),
+    (4400, "F"),
+    (4420, "DD"),
+    (5200, "F"),
+    (5220, "W"),
+    (5400, "H"),
+    (5500, "F"),
+    (5520, "SSAA"),
+    (6300, "F"),
+  ])
+  expect player.sees("at 150 beats a minute") and player.sees("You   6 of 6 hit, 6 perfect")
+  expect player.sees("You   R1   L1   L2   R4   L1   L4!\n")
+  expect player.sees("Easy  R1   L1   L2   R4   L1   L4!\n")
+}
+
+// At 130, the right stick has to cross F5 before the left comes back over it, and not after.
+fn locked_and_sped_up() -> Player {
+  var player = choosing("F D#5:1/2 A#:2 C:2 C#", 60)
+  player.press("m" + "+".repeat(7))
+  expect player.sees("at 130 beats a minute")
+  player
+}
+
+test "a locked easy way takes no detour where a stick could set off earlier" {
+  var player = locked_and_sped_up()
+  player.press(escape)
+  player.press("\r")
+  player.finish()
+  expect player.easy_row(1, 5) == "L1 L2! R3 R3 L2"
+  expect player.sees("Easy  5 of 5 hit, 5 perfect, 11 steps, 1 rushed")
+  player.press("v")
+  player.wait(7000)
+  expect player.sees("The game is playing") and player.sees("5 of 5 hit")
+}
+
+test "each passage of a locked easy way in which a stick sets off earlier can be played and viewed" {
+  var player = locked_and_sped_up()
+  first = each(1..=5)
+  last = each(first..=5)
+  player.choose(first, last)
+  player.press("v")
+  player.wait(player.due_times()[last - first])
+  expect player.sees("{last - first + 1} of {last - first + 1} hit")
+  player.press(escape)
+  player.press("\r")
+  if first == 2 { expect player.spots() == (:f4, :g5) }
+  player.follow_the_plan(missing: [])
+  expect player.sees("as easily as the game's own way")
+  if (first, last) == (2, 4) { expect player.easy_row(1, 3) == "L2 R3 R3" }
+}
