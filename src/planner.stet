@@ -24,7 +24,7 @@ type Draft {
 }
 
 // The keys for one note. `previous` is the position of the leg before it, among that note's legs.
-type Leg { previous: Size, presses: List<Press> }
+pub data Leg { previous: Size, presses: List<Press> }
 
 // Returns the presses in order of time, or none if it finds no way to reach every note on time.
 // If `hands` is given, each note has to be played by its hand there.
@@ -41,8 +41,13 @@ pub fn find_plan(cues: [Cue], hands: [Hand]? = none) -> List<Press>? {
     legs_by_note.push(extended.map(((_, leg)) => leg))
   }
 
-  var chosen = drafts.find_min_by(draft => draft.rank()) else panic("a draft is always left")
-  var presses = List<Press>()
+  easiest = drafts.find_min_by(draft => draft.rank()) else panic("a draft is always left")
+  presses_of(legs_by_note, easiest)
+}
+
+// Returns the presses, in order of time, of the legs that lead to the last note's leg at `last`.
+pub fn presses_of(legs_by_note: [List<Leg>], last: Size) -> List<Press> {
+  var presses = List<Press>(), chosen = last
   for legs in reverse legs_by_note {
     presses.extend(legs[chosen].presses)
     chosen = legs[chosen].previous
