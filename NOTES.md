@@ -1,7 +1,12 @@
 # Notes
 
 ## Open questions
-None.
+- What should a lock do at a faster tempo where its routes can be played in the whole tune, but a
+  passage can't have their steps by any route? Rules 8 and 12 clash there, in about one short random
+  tune in a million. For now rule 8 wins, so that tempo has a longer easy way, or isn't offered if
+  the game finds none. Lock `D5:2 D#5 D#5 C#:1/4 D#:2 G#5` at 30, where it takes 9 steps. At 140 its
+  routes work only if the right stick crosses D#5 before the left gets there. But in a passage from
+  note 3 the left starts on D#5, so the easy way goes around it, and takes 11.
 
 ## Rules that must always hold
 1. If I'm offered a tempo, I can hit every note at it: the game has found a way, with the same
@@ -20,6 +25,9 @@ None.
 10. An unlocked tune behaves as if it had never been locked.
 11. If a hand hits two notes without moving between them, the review never gives the later note any
     steps.
+12. If the routes that I locked can be played at one of the unlocked tune's tempos, however their keys
+    are timed, I'm offered that tempo, with an easy way that takes no more steps. The one exception
+    is in the open question. Slowing down from the lock's tempo never loses a tempo or adds steps.
 
 ## Other rules
 - The note lists that SPEC.md calls "supplied" are the built-in tunes and a file that's named on the
@@ -71,5 +79,8 @@ None.
   picked, a review still shows the run as it was played, and its R, V and P use the picked one.
 - A lock never adds a tempo that the unlocked tune isn't offered at. The tempo keys skip any that it
   leaves out.
+- A lock's routes can be played at a tempo if they can strike every note at exactly its time.
+- A locked easy way may take other routes than those that were locked, and a passage's may take other
+  routes than the whole tune's.
 - While a tune is locked, a run is judged against the locked easy way. So other hands may be called
   easier than the game's own way.

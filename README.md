@@ -62,6 +62,13 @@ While a tune is locked, its easy way has those hands at every tempo: on the choo
 starting spots, demonstrations and reviews, and in runs from the menu. Its steps and rushed trips are
 worked out for the tempo being played. You may still strike any note with either hand.
 
+A lock also remembers the routes: the spots that each stick passes through in the easy way. If they
+can be played in time at another of the tune's tempos, however their keys are timed, then that tempo
+is offered, and its easy way takes no more steps than they do. So slowing down from the lock's tempo
+never loses a tempo or adds steps. Beyond that, a locked easy way needn't be the very shortest for
+its hands. Very rarely, the routes work at a faster tempo in the whole tune, but some passage
+couldn't have the same steps. That tempo then has a longer easy way, or isn't offered.
+
 Hands that are easy at a slow tempo may not reach their notes in time at a fast one. A tempo at which
 the game finds no way for the locked hands can't be picked until you unlock them, and the menu shows
 the fastest that's left. Greensleeves goes up to 120, but only to 80 with its hands from 50. To learn
@@ -146,9 +153,10 @@ the play-through itself: that it presses the easy way's keys, from the spots tha
 - That a passage's plan passes its checks. Every passage of each built-in tune, and of generated
   ones, is tried at every offered tempo. Some are played in the plain model, and some by their keys.
 - Choosing a passage, setting it around a miss, picking its tempo, and where each screen leads.
-- Which tempos a lock keeps, and that its easy ways take few steps. A built-in tune loses only those
-  at which the hands couldn't be in time even going straight. Another tune may rarely lose one that
-  could be played, or take more steps than it needs, since the planner doesn't try every route.
+- Which tempos a lock keeps, and that its easy ways take no more steps than its routes. Generated
+  tunes are compared with a plain model that tries every order of the keys. A built-in tune loses
+  only the tempos at which the hands couldn't be in time even going straight. Another tune may rarely
+  lose a faster one that other routes could play, since the game doesn't try every route.
 - That M locks only the tune on the choosing screen, and leaves the cursor where it is. That the lock
   lasts through runs and from screen to screen. When `Unlock to go above` is shown.
 - Reading note lists, and timing notes from the tempo. That the reason for refusing a word fits on

@@ -3,6 +3,7 @@
 import ./pan { Spot }
 import ./passage { Passage }
 import ./planner
+import ./retimer
 import ./run { Press, Run }
 import ./scorecard { Cue, Scorecard, Strike }
 import ./sticks { Hand, Start, usual_start }
@@ -31,6 +32,8 @@ pub type Offer {
   pub readonly hands: List<Hand>,
   // This is none for a whole tune, as it's played from the menu.
   pub readonly excerpt: Excerpt?,
+  // Whether the plan has another tempo's routes. Its times then can't just be cut for a passage.
+  is_retimed: Bool = false,
 }
   claim is_flawless(rehearse(@start, @cues, @plan))
   claim @hands.size == @cues.size
@@ -72,9 +75,37 @@ fn Offer.checked(
   Offer { tempo, start, cues, plan, hands, excerpt }
 }
 
+// This whole tune at the same tempo, with the hands that `learned` has at its own. It takes no more
+// steps either, if `learned`'s routes can be retimed. Returns none if no workable plan was found.
+pub fn Offer.locked_to(self, learned: Offer) -> Offer? {
+  require @excerpt is none and learned.cues.size == @cues.size
+
+  // Only the easy way changes, and hands that it has already are never refused.
+  claim if result is some(offer) { offer.hands == learned.hands and offer.has_notes_of(self) }
+  claim if @hands == learned.hands { result is not none }
+  claim if @hands == learned.hands and @step_count() <= learned.step_count() { result == self }
+
+  // Retiming never loses the planner's tempo, or adds to its steps.
+  claim if @with_hands(learned.hands) is some(found) {
+    result is some(offer) and offer.step_count() <= found.step_count()
+  }
+
+  planned = @with_hands(learned.hands)
+  if planned is some(offer) and offer.step_count() <= learned.step_count() { return planned }
+  plan = retimer.retime_tune(learned.plan, @cues) else return planned
+  retimed = Offer { ..Offer.checked(@tempo, @start, @cues, plan, none), is_retimed: true }
+  if retimed.hands != learned.hands or retimed.step_count() != learned.step_count() {
+    panic("the retimed plan has other hands or steps than it was given")
+  }
+
+  retimed
+}
+
+pub fn Offer.step_count(self) -> Int { @plan.count(press => press.command is :step(_)) }
+
 // This whole tune at the same tempo, with each note played by its hand in `hands`. Returns none if
-// no workable plan was found for them.
-pub fn Offer.with_hands(self, hands: [Hand]) -> Offer? {
+// the planner finds no workable plan for them.
+fn Offer.with_hands(self, hands: [Hand]) -> Offer? {
   require @excerpt is none and hands.size == @cues.size
 
   // Only the easy way changes, and hands that it has already are never refused.
@@ -123,7 +154,11 @@ pub fn Offer.for_passage(self, passage: Passage) -> Offer {
     right: @spot_before(passage.first, :right),
   }
 
-  plan = planner.cut_plan(@plan, first_at, last_at, skipped_ms)
+  var plan = planner.cut_plan(@plan, first_at, last_at, skipped_ms)
+  if @is_retimed {
+    plan = retimer.retime_passage(plan, start, cues) else panic("each passage was found a plan")
+  }
+
   offer = Offer.checked(@tempo, start, cues, plan, Excerpt { passage, skipped_ms })
   if not has_same_trips(offer.planned_card().hits, @planned_card().hits, passage.first) {
     panic("the passage's plan has other hands or steps than the whole tune's")

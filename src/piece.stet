@@ -100,9 +100,9 @@ pub fn Piece.toggle_lock(edit self) {
   tempo = @offer().tempo
   var offers = @unlocked_offers, lock: Lock? = none
   if @lock is none {
-    hands = @offer().hands
-    offers = Frozen.of(@unlocked_offers.filter_map(usual => usual.with_hands(hands)))
-    lock = Lock { tempo, hands: Frozen.of(hands) }
+    learned = @offer()
+    offers = Frozen.of(@unlocked_offers.filter_map(usual => usual.locked_to(learned)))
+    lock = Lock { tempo, hands: Frozen.of(learned.hands) }
   }
 
   chosen = offers.find_where(offered => offered.tempo == tempo)

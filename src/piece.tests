@@ -37,13 +37,13 @@ test "a tempo that's too fast for the locked hands isn't offered until they're u
   expect piece.offer().tempo == 80 and piece.fastest().tempo == 120
 }
 
-test "the picked tempo is kept even if a lock leaves out a slower one" {
+test "the picked tempo is kept, and a lock doesn't leave out the next slower one" {
   var piece = Piece.new("Crowded", "C5 D#5:2 D5:1/2 E4:1/4 E5:2 F5")
   piece.pick(160)
   piece.toggle_lock()
   expect piece.offer().tempo == 160
   piece.slow_down()
-  expect piece.offer().tempo == 140
+  expect piece.offer().tempo == 150
   piece.speed_up()
   piece.toggle_lock()
   expect piece.offer().tempo == 160
@@ -166,5 +166,21 @@ test "a lock offers each tempo that its routes can be played at, with no more st
     expect usual.tempo > learned.tempo
     expect not can_follow_routes(learned, usual)
       or any first in 0..usual.cues.size { not can_keep_steps(learned, usual, first) }
+  }
+}
+
+// A passage panics unless its plan hits every note, with the hands and steps of the whole tune.
+test "each passage can be played at each tempo of a lock, whichever stick crosses first" (_: u8) {
+  set_time_limit(120s)
+  var piece = any_crossing() else return
+  piece.pick(sim.one_of(piece.tempos()))
+  piece.toggle_lock()
+  for whole in piece.offers {
+    note_count = whole.cues.size
+    for first in 0..note_count {
+      last = first + Sim.below(note_count - first)
+      expect whole.for_passage(Passage { first, last, note_count }).hands
+        == whole.hands[first..=last]
+    }
   }
 }
