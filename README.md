@@ -24,8 +24,13 @@ can press keys ahead, and a stick carries them out in turn. Space pauses, and Es
 
 A strike claims one of the unclaimed notes on its spot that are due within 220 ms of it, and is a
 stray if there are none. If any is within 90 ms, it claims the nearest, or the earlier in a tie, and
-is perfect. Otherwise it claims the earliest, and is early or late. So on repeated notes, a very late
-strike that comes within 90 ms of the next note is taken for a perfect hit on that one.
+is perfect. Otherwise it claims the earliest, and is early or late.
+
+So on repeated notes, a late strike is taken for a perfect hit on the next note if it's within 90 ms
+of that note, and nearer to it than to its own. Where repeated notes are under 180 ms apart, being
+late by over half the gap is enough. At 120, the notes of `F5:1/4 F5:1/4 F5:1/4 F5:1/4` are 125 ms
+apart. If you're just 70 ms late throughout, the first is a miss, the other three are perfect, and
+your last strike is a stray.
 
 ## Practice
 Press p, in the menu or a review, to drill a passage as it lies in the tune. If you've just played

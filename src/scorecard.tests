@@ -26,6 +26,15 @@ test "a player who's steadily early or late hits every note of a row" (
   for i, cue in cues { expect card.record(strike_at(:c4, cue.at + off)) == i }
 }
 
+test "where notes are under 180 ms apart, a strike that's late by over half the gap takes the next" {
+  for gap in 100..180 {
+    for late in 0..=gap {
+      var card = Scorecard.new([Cue { spot: :c4, at: 1000 }, Cue { spot: :c4, at: 1000 + gap }])
+      expect card.record(strike_at(:c4, 1000 + late)) == if late * 2 > gap { 1 } else { 0 }
+    }
+  }
+}
+
 test "a note can't be claimed twice" {
   var card = repeated_c()
   expect card.record(strike_at(:c4, 1000)) == 0

@@ -1136,6 +1136,13 @@ test "a repeated note that's missed gets none of the steps" {
   expect player.sees("You   miss R3   R0\n")
 }
 
+test "being 70 ms late throughout some quick repeated notes costs a miss and a stray" {
+  var player = playing("F5:1/4 F5:1/4 F5:1/4 F5:1/4", 120)
+  player.perform([(4070, "F"), (4195, "F"), (4320, "F"), (4445, "F")])
+  expect player.sees("You   miss L0   L0   L0\n")
+  expect player.sees("You   3 of 4 hit, 3 perfect, 0 steps, 0 rushed, 1 stray\n")
+}
+
 const unlock_notice = "Unlock to go above"
 
 test "where a lock stops the tempo, the choosing screen, the review and the menu say so" {
