@@ -200,8 +200,9 @@ test "a passage keeps its steps where a stick starts on a spot that the other cr
   check_every_passage(whole)
 }
 
-// This is NOTES.md's open question. In the whole tune, the right stick could cross D#5 before the
-// left gets there. From the third note, the left starts on D#5, and the right has to go around.
+// A passage always has the whole tune's steps, even where that costs a lock a shorter way or a
+// tempo. In the first tune, the right stick could cross D#5 before the left gets there. But from
+// the third note, the left starts on D#5, and the right has to go around.
 test "routes aren't kept at a faster tempo where a passage couldn't have their steps" {
   notes = "D5:2 D#5 D#5 C#:1/4 D#:2 G#5"
   expect locked(notes, 30, 130)?.step_count() == 9 and locked(notes, 30, 140)?.step_count() == 11
