@@ -1,63 +1,13 @@
 // These tests press keys and read the screen, with no terminal.
-import extra/term_ui as ui
-import ./game { Game }
 import ./pan { Spot }
 import ./piece { Piece }
-import ./run { Press, Run }
 import ./scorecard { Strike }
+import ./screens/player {
+  Player, all_keys, choosing, choosing_13_to_18, choosing_greensleeves, down, end, escape, home,
+  in_chooser, in_review, left, on_stage, playing, repeated_notes, right, up,
+}
 import ./songs { Song }
 import ./tune { Problem }
-
-const escape = "\x1b"
-const up = "\x1b[A"
-const down = "\x1b[B"
-const right = "\x1b[C"
-const left = "\x1b[D"
-const home = "\x1b[H"
-const end = "\x1b[F"
-
-type Player { app: App, session: ui.Session }
-
-fn Player.new() -> Player {
-  var player = Player { app: App.new(), session: ui.Session.new((80, 24)) }
-  _ = player.screen()
-  player
-}
-
-fn Player.screen(edit self) -> Text {
-  edit state = @app
-  @session.render((edit provider) => with ui.View = edit provider { show(edit state) }).text()
-}
-
-fn Player.press(edit self, keys: Str) {
-  @session.send_keys(keys)
-  _ = @screen()
-}
-
-fn Player.sees(edit self, text: Str) -> Bool { @screen().contains(text) }
-
-fn Player.wait(edit self, ms: Int) {
-  for done in 0..ms by 250 {
-    @session.advance(Duration.from_ms(min(ms - done, 250)))
-    _ = @screen()
-  }
-}
-
-fn Player.game(self) -> Game {
-  match @app.screen {
-    :stage(game) | :demonstration(game, _) => game
-    else => panic("no tune is being played")
-  }
-}
-
-fn Player.run(self) -> Run { @game().run }
-
-// The first tune is Hot Cross Buns, whose first note is an E4 at four seconds.
-fn on_stage() -> Player {
-  var player = Player.new()
-  player.press("\r")
-  player
-}
 
 test "the menu's tempo stays among those on offer" {
   var player = Player.new()
@@ -114,24 +64,6 @@ test "a strike's timing is shown on its own hand's side, for a moment" {
   player.wait(750)
   expect not player.sees(word) and not player.sees("Stray")
 }
-
-// Starts a typed tune. Its first note is due at 4000 ms.
-fn playing(notes: Str, tempo: Int) -> Player {
-  var player = Player.new()
-  player.press("t{notes}\r{left.repeat(30)}{right.repeat((tempo - 30) / 10)}\r")
-  expect player.sees("Your tune 1  {tempo} beats a minute")
-  player
-}
-
-// Strikes with the left stick, which starts on F5, and expects to be told `word`.
-fn Player.strike_at(edit self, time: Int, word: Str) {
-  @wait(time - @run().now())
-  @press("f")
-  expect @screen().lines().any(line => line.words().first() == word)
-}
-
-// At 120, these are due at 4000, 4250, 4500 and 4750.
-const repeated_notes = "F5:1/2 F5:1/2 F5:1/2 F5:1/2"
 
 test "a player who drags or hurries through repeated notes hits them all, and is told which" {
   (off, word) = each((130, "Late"), (-130, "Early"))
@@ -213,33 +145,6 @@ test "Space doesn't restart a game that can't be seen" {
   player.wait(16)
   expect player.sees("Paused") and player.run().sticks.left.spot == :f5
   expect player.run().now() == 32
-}
-
-fn key_for(press: Press) -> Text {
-  keys = if press.hand is :left { "wsadf" } else { "ikjlh" }
-  at = if press.command is :step(direction) { Int(direction) } else { 4 }
-  keys[at..at + 1]
-}
-
-// Starts the selected tune or passage, and types the keys of the game's plan, each at its time.
-fn Player.play_the_plan(edit self) {
-  @press("\r")
-  @follow_the_plan(missing: [])
-}
-
-// Types the plan's keys, except the strikes for the `missing` notes, which are counted from 1.
-fn Player.follow_the_plan(edit self, missing: [Int]) {
-  offer = @game().offer
-  for press in offer.plan {
-    if press.command is :strike and missing.any(note => offer.cues[note - 1].at == press.at) {
-      continue
-    }
-
-    @wait(press.at - @run().now())
-    @press(key_for(press))
-  }
-
-  @finish()
 }
 
 test "every song can be played from the keyboard at its fastest tempo" {
@@ -399,19 +304,6 @@ test "V, T and Q work in the menu with Caps Lock on" {
   expect player.session.has_quit()
 }
 
-fn in_review() -> Player {
-  var player = playing("C", 30)
-  player.wait(5500)
-  expect player.sees("r retry")
-  player
-}
-
-fn in_chooser() -> Player {
-  var player = Player.new()
-  player.press("p")
-  player
-}
-
 test "R and V work in a review with Caps Lock on" {
   (key, footer) = each(("R", "Space pause   Esc back"), ("V", "The game is playing the easy way"))
   var player = in_review()
@@ -441,32 +333,6 @@ test "on the screen for typing, every letter is just text" {
 }
 
 type Action = key(u8) | wait(u8) | resize(u8, u8)
-
-const all_keys: List<Text> = [
-  "\r",
-  escape,
-  down,
-  left,
-  right,
-  " ",
-  "w",
-  "d",
-  "f",
-  "j",
-  "h",
-  "r",
-  "t",
-  "v",
-  "+",
-  "-",
-  "p",
-  "[",
-  "]",
-  up,
-  home,
-  end,
-  "m",
-]
 
 test "no keys, waits or sizes make it panic" (actions: List<Action>) {
   var player = Player.new()
@@ -543,18 +409,6 @@ test "a review keeps its own tempo when another is picked, and R and V use the p
   expect player.sees("Your tune 1  {picked} beats a minute")
 }
 
-// On the choosing screen, marks the notes from `first` to `last`, which are counted from 1.
-fn Player.choose(edit self, first: Int, last: Int) {
-  @press("{home}{right.repeat(first - 1)}[{right.repeat(last - first)}]")
-}
-
-// Greensleeves starts at 50 beats a minute.
-fn choosing_greensleeves() -> Player {
-  var player = Player.new()
-  player.press(down.repeat(5) + "p")
-  player
-}
-
 test "the choosing screen shows the notes with their easy hands, and marks the passage" {
   var player = choosing_greensleeves()
   expect player.sees("Notes 1 to 37 of 37 at 50 beats a minute") and player.sees("›A4‹  C5")
@@ -621,18 +475,6 @@ test "rests aren't counted" {
   expect player.sees("Note 2 of 2") and player.sees("›E4‹")
 }
 
-// Expects to see the cursor's note, with its hand and its mark below, and its number.
-fn Player.expect_cursor(edit self) {
-  :chooser(cursor) = @app.screen else panic("no passage is being chosen")
-  lines = @screen().lines().map(line => line.pad_end(200).char_list())
-  row = lines.find_where(line => line.has('›') and not line.has(':')) else panic("it's hidden")
-  column = lines[row].find('›') else panic("this row has the cursor")
-  expect @sees("›{@app.piece().offer().cues[cursor].spot.label}‹")
-  expect "{lines[row + 1][column + 1]}" == @app.piece().offer().hands[cursor].letter
-  expect (lines[row + 2][column] == '━') == @app.piece().passage.has(cursor)
-  expect @sees("The cursor is on note {cursor + 1}.")
-}
-
 fn choosing_long_tune() -> Player {
   var player = Player.new()
   player.app.add(Piece.new("Long", "C G#5 E ".repeat(40)))
@@ -673,21 +515,6 @@ test "P in a review opens the choosing screen, at the picked tempo" {
   expect player.sees("p practise")
   player.press("+p")
   expect player.sees("Note 1 of 1 at 40 beats a minute")
-}
-
-fn Player.spots(self) -> (Spot, Spot) { (@run().sticks.left.spot, @run().sticks.right.spot) }
-
-fn Player.due_times(self) -> List<Int> { @run().card.cues.map(cue => cue.at) }
-
-fn Player.press_at(edit self, time: Int, keys: Str) {
-  @wait(time - @run().now())
-  @press(keys)
-}
-
-// Lets the run end, with no more keys.
-fn Player.finish(edit self) {
-  last_due = @due_times().last() else panic("a run has notes")
-  @wait(last_due + 1500 - @run().now())
 }
 
 test "a passage is played as it lies in the tune, reviewed, and then played faster" {
@@ -748,14 +575,6 @@ test "a hand's first trip in a passage is timed from the start of the run" {
   expect player.spots() == (:g4, :b4)
   player.finish()
   expect player.sees("Easy  L3   R0   L3!\n")
-}
-
-// Types a tune, and opens the choosing screen at that tempo.
-fn choosing(notes: Str, tempo: Int) -> Player {
-  var player = Player.new()
-  player.press("t{notes}\r{left.repeat(30)}{right.repeat((tempo - 30) / 10)}p")
-  expect player.sees("at {tempo} beats a minute")
-  player
 }
 
 test "the notes on either side of a passage can't be claimed" {
@@ -856,12 +675,6 @@ test "a long title hides neither the tempo nor the passage" {
   expect player.sees("… at 30 beats a minute   Notes 1 to 2 of 2")
 }
 
-// Reads the letter after each number on the pan, in the numbers' order.
-fn Player.hints(edit self) -> Text {
-  pan = @screen().lines()[7..22].join("\n")
-  ["1L", "1R", "2L", "2R", "3L", "3R"].filter(hint => pan.contains(hint)).join(" ")
-}
-
 test "a passage has a hint for each numbered note, which moves on after a hit or a miss" {
   var player = choosing_greensleeves()
   player.choose(13, 18)
@@ -942,22 +755,10 @@ test "misses in a passage don't move it, even if it's the whole tune" {
   expect player.sees("Notes {first} to {last} of 17 at 50") and player.sees("The cursor")
 }
 
-fn choosing_13_to_18() -> Player {
-  var player = choosing_greensleeves()
-  player.choose(13, 18)
-  player
-}
-
 // Reads Greensleeves' hands off the choosing screen, for notes that are counted from 1.
 fn Player.chooser_hands(edit self, first: Int, last: Int) -> Text {
   lines = @screen().lines()
   [lines[6], lines[9], lines[12]].join(" ").words().list()[first - 1..last].join(" ")
-}
-
-// Reads the review's easy row, for notes that are counted from 1. The first such line has totals.
-fn Player.easy_row(edit self, first: Int, last: Int) -> Text {
-  rows = @screen().lines().filter_map(line => line.strip_prefix("  Easy  "))
-  rows[1..].join(" ").words().list()[first - 1..last].join(" ")
 }
 
 test "locked hands are shown, hinted at, played and reviewed at a faster tempo" {
@@ -1107,12 +908,6 @@ test "a long title doesn't hide that its tune is locked" {
   player.press(escape)
   [row] = player.locked_rows() else panic("just one tune is locked")
   expect row.ends_with("… locked 2 ‹ 240 › 240")
-}
-
-// Presses each group of keys at its time, and lets the run end.
-fn Player.perform(edit self, keys: [(Int, Str)]) {
-  for (time, group) in keys { @press_at(time, group) }
-  @finish()
 }
 
 test "late strikes on repeated notes leave the steps with the first, though it's claimed second" {

@@ -1,0 +1,222 @@
+// A player for the screens' tests, who presses keys and reads the screen with no terminal. A helper
+// that only one file needs is at the top of that file.
+import extra/term_ui as ui
+import /src/app { App }
+import /src/game { Game }
+import /src/pan { Spot }
+import /src/run { Press, Run }
+import /src/view
+
+pub const escape = "\x1b"
+pub const up = "\x1b[A"
+pub const down = "\x1b[B"
+pub const right = "\x1b[C"
+pub const left = "\x1b[D"
+pub const home = "\x1b[H"
+pub const end = "\x1b[F"
+
+pub const all_keys: List<Text> = [
+  "\r",
+  escape,
+  down,
+  left,
+  right,
+  " ",
+  "w",
+  "d",
+  "f",
+  "j",
+  "h",
+  "r",
+  "t",
+  "v",
+  "+",
+  "-",
+  "p",
+  "[",
+  "]",
+  up,
+  home,
+  end,
+  "m",
+]
+
+pub type Player { pub app: App, pub session: ui.Session }
+
+pub fn Player.new() -> Player {
+  var player = Player { app: App.new(), session: ui.Session.new((80, 24)) }
+  _ = player.screen()
+  player
+}
+
+// ## Getting to a screen
+
+// The first tune is Hot Cross Buns, whose first note is an E4 at four seconds.
+pub fn on_stage() -> Player {
+  var player = Player.new()
+  player.press("\r")
+  player
+}
+
+pub fn in_review() -> Player {
+  var player = playing("C", 30)
+  player.wait(5500)
+  expect player.sees("r retry")
+  player
+}
+
+pub fn in_chooser() -> Player {
+  var player = Player.new()
+  player.press("p")
+  player
+}
+
+// Greensleeves starts at 50 beats a minute.
+pub fn choosing_greensleeves() -> Player {
+  var player = Player.new()
+  player.press(down.repeat(5) + "p")
+  player
+}
+
+pub fn choosing_13_to_18() -> Player {
+  var player = choosing_greensleeves()
+  player.choose(13, 18)
+  player
+}
+
+// Starts a typed tune. Its first note is due at 4000 ms.
+pub fn playing(notes: Str, tempo: Int) -> Player {
+  var player = Player.new()
+  player.press("t{notes}\r{left.repeat(30)}{right.repeat((tempo - 30) / 10)}\r")
+  expect player.sees("Your tune 1  {tempo} beats a minute")
+  player
+}
+
+// Types a tune, and opens the choosing screen at that tempo.
+pub fn choosing(notes: Str, tempo: Int) -> Player {
+  var player = Player.new()
+  player.press("t{notes}\r{left.repeat(30)}{right.repeat((tempo - 30) / 10)}p")
+  expect player.sees("at {tempo} beats a minute")
+  player
+}
+
+// At 120, these are due at 4000, 4250, 4500 and 4750.
+pub const repeated_notes = "F5:1/2 F5:1/2 F5:1/2 F5:1/2"
+
+// ## Pressing keys and waiting
+
+pub fn Player.press(edit self, keys: Str) {
+  @session.send_keys(keys)
+  _ = @screen()
+}
+
+pub fn Player.wait(edit self, ms: Int) {
+  for done in 0..ms by 250 {
+    @session.advance(Duration.from_ms(min(ms - done, 250)))
+    _ = @screen()
+  }
+}
+
+pub fn Player.press_at(edit self, time: Int, keys: Str) {
+  @wait(time - @run().now())
+  @press(keys)
+}
+
+// Strikes with the left stick, which starts on F5, and expects to be told `word`.
+pub fn Player.strike_at(edit self, time: Int, word: Str) {
+  @wait(time - @run().now())
+  @press("f")
+  expect @screen().lines().any(line => line.words().first() == word)
+}
+
+// Lets the run end, with no more keys.
+pub fn Player.finish(edit self) {
+  last_due = @due_times().last() else panic("a run has notes")
+  @wait(last_due + 1500 - @run().now())
+}
+
+// Presses each group of keys at its time, and lets the run end.
+pub fn Player.perform(edit self, keys: [(Int, Str)]) {
+  for (time, group) in keys { @press_at(time, group) }
+  @finish()
+}
+
+// Starts the selected tune or passage, and types the keys of the game's plan, each at its time.
+pub fn Player.play_the_plan(edit self) {
+  @press("\r")
+  @follow_the_plan(missing: [])
+}
+
+// Types the plan's keys, except the strikes for the `missing` notes, which are counted from 1.
+pub fn Player.follow_the_plan(edit self, missing: [Int]) {
+  offer = @game().offer
+  for press in offer.plan {
+    if press.command is :strike and missing.any(note => offer.cues[note - 1].at == press.at) {
+      continue
+    }
+
+    @wait(press.at - @run().now())
+    @press(key_for(press))
+  }
+
+  @finish()
+}
+
+fn key_for(press: Press) -> Text {
+  keys = if press.hand is :left { "wsadf" } else { "ikjlh" }
+  at = if press.command is :step(direction) { Int(direction) } else { 4 }
+  keys[at..at + 1]
+}
+
+// On the choosing screen, marks the notes from `first` to `last`, which are counted from 1.
+pub fn Player.choose(edit self, first: Int, last: Int) {
+  @press("{home}{right.repeat(first - 1)}[{right.repeat(last - first)}]")
+}
+
+// ## Reading the screen
+
+pub fn Player.screen(edit self) -> Text {
+  edit state = @app
+  @session.render((edit provider) => with ui.View = edit provider { view.show(edit state) }).text()
+}
+
+pub fn Player.sees(edit self, text: Str) -> Bool { @screen().contains(text) }
+
+// Reads the letter after each number on the pan, in the numbers' order.
+pub fn Player.hints(edit self) -> Text {
+  pan = @screen().lines()[7..22].join("\n")
+  ["1L", "1R", "2L", "2R", "3L", "3R"].filter(hint => pan.contains(hint)).join(" ")
+}
+
+// Reads the review's easy row, for notes that are counted from 1. The first such line has totals.
+pub fn Player.easy_row(edit self, first: Int, last: Int) -> Text {
+  rows = @screen().lines().filter_map(line => line.strip_prefix("  Easy  "))
+  rows[1..].join(" ").words().list()[first - 1..last].join(" ")
+}
+
+// Expects to see the cursor's note, with its hand and its mark below, and its number.
+pub fn Player.expect_cursor(edit self) {
+  :chooser(cursor) = @app.screen else panic("no passage is being chosen")
+  lines = @screen().lines().map(line => line.pad_end(200).char_list())
+  row = lines.find_where(line => line.has('›') and not line.has(':')) else panic("it's hidden")
+  column = lines[row].find('›') else panic("this row has the cursor")
+  expect @sees("›{@app.piece().offer().cues[cursor].spot.label}‹")
+  expect "{lines[row + 1][column + 1]}" == @app.piece().offer().hands[cursor].letter
+  expect (lines[row + 2][column] == '━') == @app.piece().passage.has(cursor)
+  expect @sees("The cursor is on note {cursor + 1}.")
+}
+
+// ## Looking behind the screen
+
+pub fn Player.game(self) -> Game {
+  match @app.screen {
+    :stage(game) | :demonstration(game, _) => game
+    else => panic("no tune is being played")
+  }
+}
+
+pub fn Player.run(self) -> Run { @game().run }
+
+pub fn Player.spots(self) -> (Spot, Spot) { (@run().sticks.left.spot, @run().sticks.right.spot) }
+
+pub fn Player.due_times(self) -> List<Int> { @run().card.cues.map(cue => cue.at) }
