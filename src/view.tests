@@ -3,8 +3,8 @@ import ./pan { Spot }
 import ./piece { Piece }
 import ./scorecard { Strike }
 import ./screens/player {
-  Player, all_keys, choosing, choosing_13_to_18, choosing_greensleeves, down, end, escape, home,
-  in_chooser, in_review, left, on_stage, playing, repeated_notes, right, up,
+  Player, all_keys, choosing_13_to_18, choosing_greensleeves, down, end, escape, home, in_chooser,
+  in_review, left, on_stage, repeated_notes, right, typed_tune, up,
 }
 import ./songs { Song }
 import ./tune { Problem }
@@ -44,20 +44,21 @@ test "the stage tells of hits, strays and blocks" {
   player.wait(300)
   expect player.sees("Blocked")
   player.press("iil")
-  player.wait(3700)
-  player.press("hf")
+  player.press_at(4000, "hf")
   expect player.sees("Perfect") and player.sees("Stray") and player.sees("1 of 17 hit")
   player.press(escape)
   expect player.sees("Fastest")
 }
 
+// What the stage says of the left stick's last strike is the first word on its line.
+fn Player.left_hand_is_told(edit self, word: Str) -> Bool {
+  @screen().lines().any(line => line.words().first() == word)
+}
+
 test "a strike's timing is shown on its own hand's side, for a moment" {
   (at, word) = each((3850, "Early"), (4000, "Perfect"), (4150, "Late"))
-  var player = Player.new()
-  player.press("tF5\r{left.repeat(30)}\r")
-  expect player.sees("Your tune 1  30 beats a minute")
-  player.wait(at)
-  player.press("fh")
+  var player = typed_tune("F5", 30, :stage)
+  player.press_at(at, "fh")
   expect player.screen()
     .lines()
     .any(line => line.words().first() == word and line.contains("Stray"))
@@ -67,31 +68,41 @@ test "a strike's timing is shown on its own hand's side, for a moment" {
 
 test "a player who drags or hurries through repeated notes hits them all, and is told which" {
   (off, word) = each((130, "Late"), (-130, "Early"))
-  var player = playing(repeated_notes, 120)
-  for due in [4000, 4250, 4500, 4750] { player.strike_at(due + off, word) }
-  player.wait(2000)
+  var player = typed_tune(repeated_notes, 120, :stage)
+  for due in [4000, 4250, 4500, 4750] {
+    player.press_at(due + off, "f")
+    expect player.left_hand_is_told(word)
+  }
+
+  player.finish()
   expect player.sees("You   4 of 4 hit, 0 perfect, 0 steps, 0 rushed, 0 strays")
 }
 
 test "skipping a repeated note doesn't spoil those that are then played in time" {
-  var player = playing(repeated_notes, 120)
-  for time in [4200, 4500, 4750] { player.strike_at(time, "Perfect") }
-  player.wait(2000)
+  var player = typed_tune(repeated_notes, 120, :stage)
+  for time in [4200, 4500, 4750] {
+    player.press_at(time, "f")
+    expect player.left_hand_is_told("Perfect")
+  }
+
+  player.finish()
   expect player.sees("You   3 of 4 hit, 3 perfect, 0 steps, 0 rushed, 0 strays")
   expect player.sees("You   miss L0   L0   L0")
 }
 
 test "a strike between two repeated notes is late for the first, until it's perfect for the second" {
   (time, note, word) = each((4159, 0, "Late"), (4160, 1, "Perfect"))
-  var player = playing(repeated_notes, 120)
-  player.strike_at(time, word)
+  var player = typed_tune(repeated_notes, 120, :stage)
+  player.press_at(time, "f")
+  expect player.left_hand_is_told(word)
   expect player.run().card.hits.find_where(hit => hit is not none) == note
 }
 
 test "a strike that's perfect for two notes claims the nearer, or the earlier in a tie" {
   (time, note) = each((4075, 0), (4076, 1))
-  var player = playing("F5:1/2 F5:1/2", 200)  // These are due at 4000 and 4150.
-  player.strike_at(time, "Perfect")
+  var player = typed_tune("F5:1/2 F5:1/2", 200, :stage)  // These are due at 4000 and 4150.
+  player.press_at(time, "f")
+  expect player.left_hand_is_told("Perfect")
   expect player.run().card.hits.find_where(hit => hit is not none) == note
 }
 
@@ -151,7 +162,8 @@ test "every song can be played from the keyboard at its fastest tempo" {
   set_time_limit(120s)
   var player = Player.new()
   player.press(down.repeat(each(0..player.app.pieces.size)) + right.repeat(30))
-  player.play_the_plan()
+  player.press("\r")
+  player.follow_the_plan()
   count = player.app.piece().offer().cues.size
   expect player.sees("You   {count} of {count} hit, {count} perfect") and player.sees("0 strays")
   expect player.sees("as easily as the game's own way")
@@ -159,10 +171,7 @@ test "every song can be played from the keyboard at its fastest tempo" {
 
 test "the review shows both hands for each note, and offers a retry" {
   var player = on_stage()
-  player.press("wwddd")
-  player.wait(4000)
-  player.press("f")
-  player.wait(20_000)
+  player.perform([(0, "wwddd"), (4000, "f")])
   expect player.sees("Note  E4≠  D4")
     and player.sees("You   L5   miss")
     and player.sees("Easy  R3   R2")
@@ -172,14 +181,8 @@ test "the review shows both hands for each note, and offers a retry" {
 }
 
 test "the review totals the player's hits, steps and strays" {
-  var player = Player.new()
-  player.press("tD#5 G5 F5\r{left.repeat(30)}\r")  // The notes are due at 4, 6 and 8 seconds.
-  player.press("hfwad")
-  player.wait(3850)
-  player.press("f")
-  player.wait(2150)
-  player.press("hh")
-  player.wait(3500)
+  var player = typed_tune("D#5 G5 F5", 30, :stage)  // The notes are due at 4, 6 and 8 seconds.
+  player.perform([(0, "hfwad"), (3850, "f"), (6000, "hh")])
   expect player.sees("You   2 of 3 hit, 1 perfect, 3 steps, 0 rushed, 3 strays")
   expect player.sees("Easy  3 of 3 hit, 3 perfect, 2 steps, 0 rushed")
   expect player.sees("You   L3   R0   miss") and player.sees("Some notes got away")
@@ -188,7 +191,8 @@ test "the review totals the player's hits, steps and strays" {
 test "each note in the review has its own hands and rushes, past the first line too" {
   var player = Player.new()
   player.press("t{"F5 ".repeat(13)}F#4 D4 F4\r{right.repeat(30)}")
-  player.play_the_plan()
+  player.press("\r")
+  player.follow_the_plan()
   expect player.sees("Note  F#4  D4   F4")
   expect player.sees("You   R4   L3!  R5!") and player.sees("Easy  R4   L3!  R5!")
   expect player.sees("12 steps, 2 rushed")
@@ -197,10 +201,7 @@ test "each note in the review has its own hands and rushes, past the first line 
 test "a detour isn't blamed on a hand that was as near as the other" {
   var player = Player.new()
   player.press("tC5\r\r")  // C5 lies between the sticks, and the easy way uses the left.
-  player.press("ijk")
-  player.wait(4000)
-  player.press("h")
-  player.wait(1500)
+  player.perform([(0, "ijk"), (4000, "h")])
   expect player.sees("You   R3") and player.sees("Easy  L1")
   expect player.sees("Every note") and not player.sees("easier choice of hands")
 }
@@ -209,7 +210,8 @@ test "a typed tune joins the menu, and can be played" {
   var player = Player.new()
   player.press("tC E G C5:2\r")
   expect player.sees("Your tune 1") and player.app.piece().offer().cues.size == 4
-  player.play_the_plan()
+  player.press("\r")
+  player.follow_the_plan()
   expect player.sees("Your tune 1 at") and player.sees("You   4 of 4 hit")
 }
 
@@ -282,7 +284,7 @@ test "a demonstration hits every note whatever is pressed, and then goes back" {
 test "a demonstration goes back to the review that it was started from" {
   var player = Player.new()
   player.press("tC\r\r")
-  player.wait(5500)
+  player.finish()
   review_screen = player.screen()
   player.press("v")
   expect player.sees("The game is playing")
@@ -377,7 +379,7 @@ test "the next three notes are numbered on the pan" {
 test "the review of a long tune scrolls" {
   var player = Player.new()
   player.press("t{"C:1/2 ".repeat(60)}G#5\r{right.repeat(30)}\r")
-  player.wait(15_000)
+  player.finish()
   expect player.sees("0 of 61 hit") and not player.sees("G#5")
   player.press(down.repeat(20))
   expect player.sees("G#5")
@@ -446,8 +448,8 @@ test "the cursor moves by a note, by a line or to an end, and never leaves the t
     (end + right, 37),
     (end + home, 1),
   )
-  var player = Player.new()
-  player.press("{down.repeat(5)}p{keys}")
+  var player = choosing_greensleeves()
+  player.press(keys)
   expect player.sees("The cursor is on note {note}.")
 }
 
@@ -518,22 +520,22 @@ test "P in a review opens the choosing screen, at the picked tempo" {
 }
 
 test "a passage is played as it lies in the tune, reviewed, and then played faster" {
-  var player = choosing_greensleeves()
-  player.choose(13, 18)
+  var player = choosing_13_to_18()
   player.press("\r")
   expect player.sees("Notes 13 to 18 of 37") and player.sees("0 of 6 hit")
   expect player.spots() == (:a4, :c5)
   expect player.due_times() == [4000, 5200, 7000, 7600, 8800, 11_200]
 
-  player.press_at(500, "JJII")
-  player.press_at(4000, "F")
-  player.press_at(5200, "F")
-  player.press_at(7000, "H")
-  player.press_at(7600, "F")
-  player.press_at(7800, "WAW")
-  player.press_at(8800, "F")
-  player.press_at(11_200, "H")
-  player.finish()
+  player.perform([
+    (500, "JJII"),
+    (4000, "F"),
+    (5200, "F"),
+    (7000, "H"),
+    (7600, "F"),
+    (7800, "WAW"),
+    (8800, "F"),
+    (11_200, "H"),
+  ])
   expect player.sees("Greensleeves at 50 beats a minute   Notes 13 to 18 of 37")
   expect player.sees("You   6 of 6 hit, 6 perfect, 7 steps, 0 rushed, 0 strays")
   expect player.sees("Note  A4   A4   G#4  A4   B4   G#4\n")
@@ -564,8 +566,7 @@ test "a hand's first trip in a passage is timed from the start of the run" {
   player.press(escape)
   player.press("\r")
   player.finish()
-  easy_row = player.screen().lines().filter(line => line.starts_with("  Easy  "))[1]
-  expect easy_row.words().list()[10..=12].join(" ") == "L3! R0 L3!"
+  expect player.easy_row(10, 12) == "L3! R0 L3!"
 
   player.press("p")
   player.choose(10, 12)
@@ -578,17 +579,16 @@ test "a hand's first trip in a passage is timed from the start of the run" {
 }
 
 test "the notes on either side of a passage can't be claimed" {
-  var player = choosing(repeated_notes, 120)
+  var player = typed_tune(repeated_notes, 120, :chooser)
   player.choose(2, 3)
   player.press("\r")
   expect player.due_times() == [4000, 4250]
-  for time in [3750, 4000, 4250, 4500] { player.press_at(time, "f") }
-  player.finish()
+  player.perform([(3750, "f"), (4000, "f"), (4250, "f"), (4500, "f")])
   expect player.sees("You   2 of 2 hit, 2 perfect, 0 steps, 0 rushed, 2 strays")
 }
 
 test "a passage's demonstration starts from its own spots, and returns to the choosing screen" {
-  var player = choosing("C:64 E", 60)
+  var player = typed_tune("C:64 E", 60, :chooser)
   player.choose(2, 2)
   player.press(left)
   chooser_screen = player.screen()
@@ -601,8 +601,7 @@ test "a passage's demonstration starts from its own spots, and returns to the ch
 }
 
 test "V in a passage's review shows the passage at the picked tempo, and returns to the review" {
-  var player = choosing_greensleeves()
-  player.choose(13, 18)
+  var player = choosing_13_to_18()
   player.press("\r")
   player.finish()
   player.press("+")
@@ -639,22 +638,22 @@ test "a passage of each song can be played from the keyboard at its fastest temp
   var player = Player.new()
   player.press(down.repeat(each(0..player.app.pieces.size)) + right.repeat(30) + "p")
   player.choose(9, 16)
-  player.play_the_plan()
+  player.press("\r")
+  player.follow_the_plan()
   expect player.sees("You   8 of 8 hit, 8 perfect") and player.sees("0 strays")
   expect player.sees("as easily as the game's own way")
 }
 
 test "a detour in a passage is measured from where the stick started" {
-  var player = choosing("E E", 60)
+  var player = typed_tune("E E", 60, :chooser)
   player.choose(2, 2)
   player.press("\rki")  // The right stick starts on E4, which is three steps from its usual spot.
-  player.press_at(4000, "h")
-  player.finish()
+  player.perform([(4000, "h")])
   expect player.sees("You   R2") and player.sees("the sticks went a long way around")
 }
 
 test "the beat's marks stay on the tune's beats when a passage starts between two" {
-  var player = choosing("C:1/2 E:1/2 G", 60)
+  var player = typed_tune("C:1/2 E:1/2 G", 60, :chooser)
   player.choose(2, 3)
   player.press("\r")
   lines = player.screen().lines().map(line => line.char_list())
@@ -676,21 +675,19 @@ test "a long title hides neither the tempo nor the passage" {
 }
 
 test "a passage has a hint for each numbered note, which moves on after a hit or a miss" {
-  var player = choosing_greensleeves()
-  player.choose(13, 18)
+  var player = choosing_13_to_18()
   player.press("\r")
   expect player.hints() == "1L 2L 3R" and player.sees("L, R: the easy hand")
   player.press_at(4000, "f")
   expect player.hints() == "1L 2R 3L"
-  player.press_at(5500, "")
+  player.wait_until(5500)
   expect player.hints() == "1R 2L 3L"
-  player.press_at(9500, "")
+  player.wait_until(9500)
   expect player.hints() == "1R"
 }
 
 test "the hints are those of the tempo being played" {
-  var player = choosing_greensleeves()
-  player.choose(13, 18)
+  var player = choosing_13_to_18()
   player.press("+" + each("\r", "v"))
   expect player.hints() == "1R 2R 3L"
 }
@@ -770,15 +767,16 @@ test "locked hands are shown, hinted at, played and reviewed at a faster tempo" 
   player.press("\r")
   expect player.spots() == (:a4, :c5) and player.hints() == "1L 2L 3R"
 
-  player.press_at(500, "JJII")
-  player.press_at(4000, "F")
-  player.press_at(5000, "F")
-  player.press_at(6500, "H")
-  player.press_at(7000, "F")
-  player.press_at(7200, "WAW")
-  player.press_at(8000, "F")
-  player.press_at(10_000, "H")
-  player.finish()
+  player.perform([
+    (500, "JJII"),
+    (4000, "F"),
+    (5000, "F"),
+    (6500, "H"),
+    (7000, "F"),
+    (7200, "WAW"),
+    (8000, "F"),
+    (10_000, "H"),
+  ])
   expect player.sees("You   6 of 6 hit, 6 perfect, 7 steps, 0 rushed, 0 strays")
   expect player.sees("You   L0   L0   R4   L0   L3   R0\n")
   expect player.sees("Easy  L0   L0   R4   L0   L3   R0\n")
@@ -837,7 +835,7 @@ test "each tune has its own lock, which M in the menu doesn't change" {
 }
 
 test "M does nothing in a run, a demonstration or a review" {
-  var player = choosing("C", 30)
+  var player = typed_tune("C", 30, :chooser)
   player.press(each("", "m"))
   player.press(each("\r", "v"))
   if player.game().performer is :player and each(true, false) { player.finish() }
@@ -858,10 +856,9 @@ test "a tempo that's picked in a review is retried and demonstrated with the loc
 }
 
 test "a locked note can still be struck with the other hand" {
-  var player = choosing("C5", 60)
+  var player = typed_tune("C5", 60, :chooser)
   player.press("m\rj")
-  player.press_at(4000, "h")
-  player.finish()
+  player.perform([(4000, "h")])
   expect player.sees("You   1 of 1 hit") and player.sees("You   R1") and player.sees("Easy  L1")
 }
 
@@ -872,7 +869,8 @@ test "each song's slowest hands can be played from the keyboard at their fastest
   learned = copy player.app.piece().offer().hands
   player.press("m" + "+".repeat(30))
   player.press(escape)
-  player.play_the_plan()
+  player.press("\r")
+  player.follow_the_plan()
   expect player.sees("You   {learned.size} of {learned.size} hit") and player.sees("0 strays")
   expect player.sees("as easily as the game's own way")
   :review(shown) = player.app.screen else panic("the run has ended")
@@ -911,7 +909,7 @@ test "a long title doesn't hide that its tune is locked" {
 }
 
 test "late strikes on repeated notes leave the steps with the first, though it's claimed second" {
-  var player = playing("E:1/4 E:1/4", 120)
+  var player = typed_tune("E:1/4 E:1/4", 120, :stage)
   player.perform([(500, "IIL"), (4080, "H"), (4205, "H")])
   expect player.sees("You   R3   R0\n")
   expect player.sees("You   2 of 2 hit, 1 perfect, 3 steps, 0 rushed, 0 strays")
@@ -919,20 +917,20 @@ test "late strikes on repeated notes leave the steps with the first, though it's
 }
 
 test "a trip to repeated notes is still rushed if the first of them left too little time" {
-  var player = playing("G5 E:1/4 E:1/4", 120)
+  var player = typed_tune("G5 E:1/4 E:1/4", 120, :stage)
   player.perform([(4000, "H"), (4010, "IIL"), (4580, "H"), (4705, "H")])
   expect player.sees("You   R0   R3!  R0\n")
   expect player.sees("You   3 of 3 hit, 2 perfect, 3 steps, 1 rushed")
 }
 
 test "a repeated note that's missed gets none of the steps" {
-  var player = playing("E:1/4 E:1/4 E:1/4", 120)
+  var player = typed_tune("E:1/4 E:1/4 E:1/4", 120, :stage)
   player.perform([(500, "IIL"), (4080, "H"), (4205, "H")])
   expect player.sees("You   miss R3   R0\n")
 }
 
 test "being 70 ms late throughout some quick repeated notes costs a miss and a stray" {
-  var player = playing("F5:1/4 F5:1/4 F5:1/4 F5:1/4", 120)
+  var player = typed_tune("F5:1/4 F5:1/4 F5:1/4 F5:1/4", 120, :stage)
   player.perform([(4070, "F"), (4195, "F"), (4320, "F"), (4445, "F")])
   expect player.sees("You   miss L0   L0   L0\n")
   expect player.sees("You   3 of 4 hit, 3 perfect, 0 steps, 0 rushed, 1 stray\n")
@@ -1024,7 +1022,7 @@ test "a long tune, a long title and a full menu push neither the notice nor the 
 }
 
 test "slowing down under a lock stops at each tempo, and the locked routes can be played there" {
-  var player = choosing("C5 D#5:2 D5:1/2 E4:1/4 E5:2 F5", 170)
+  var player = typed_tune("C5 D#5:2 D5:1/2 E4:1/4 E5:2 F5", 170, :chooser)
   player.press("m")
   for tempo in [160, 150, 140] {
     player.press("-")
@@ -1054,7 +1052,7 @@ test "slowing down under a lock stops at each tempo, and the locked routes can b
 
 // At 130, the right stick has to cross F5 before the left comes back over it, and not after.
 fn locked_and_sped_up() -> Player {
-  var player = choosing("F D#5:1/2 A#:2 C:2 C#", 60)
+  var player = typed_tune("F D#5:1/2 A#:2 C:2 C#", 60, :chooser)
   player.press("m" + "+".repeat(7))
   expect player.sees("at 130 beats a minute")
   player
@@ -1083,7 +1081,7 @@ test "each passage of a locked easy way in which a stick sets off earlier can be
   player.press(escape)
   player.press("\r")
   if first == 2 { expect player.spots() == (:f4, :g5) }
-  player.follow_the_plan(missing: [])
+  player.follow_the_plan()
   expect player.sees("as easily as the game's own way")
   if (first, last) == (2, 4) { expect player.easy_row(1, 3) == "L2 R3 R3" }
 }

@@ -59,8 +59,8 @@ pub fn on_stage() -> Player {
 }
 
 pub fn in_review() -> Player {
-  var player = playing("C", 30)
-  player.wait(5500)
+  var player = typed_tune("C", 30, :stage)
+  player.finish()
   expect player.sees("r retry")
   player
 }
@@ -84,19 +84,17 @@ pub fn choosing_13_to_18() -> Player {
   player
 }
 
-// Starts a typed tune. Its first note is due at 4000 ms.
-pub fn playing(notes: Str, tempo: Int) -> Player {
-  var player = Player.new()
-  player.press("t{notes}\r{left.repeat(30)}{right.repeat((tempo - 30) / 10)}\r")
-  expect player.sees("Your tune 1  {tempo} beats a minute")
-  player
+// The key that opens a screen from the menu, and what that screen shows just before the tempo.
+pub table Destination | key: Str | before_tempo: Str {
+  stage               | "\r"     | "Your tune 1  "
+  chooser             | "p"      | "at "
 }
 
-// Types a tune, and opens the choosing screen at that tempo.
-pub fn choosing(notes: Str, tempo: Int) -> Player {
+// Types a tune, picks the tempo and opens that screen.
+pub fn typed_tune(notes: Str, tempo: Int, screen: Destination) -> Player {
   var player = Player.new()
-  player.press("t{notes}\r{left.repeat(30)}{right.repeat((tempo - 30) / 10)}p")
-  expect player.sees("at {tempo} beats a minute")
+  player.press("t{notes}\r{left.repeat(30)}{right.repeat((tempo - 30) / 10)}{screen.key}")
+  expect player.sees("{screen.before_tempo}{tempo} beats a minute")
   player
 }
 
@@ -117,22 +115,18 @@ pub fn Player.wait(edit self, ms: Int) {
   }
 }
 
-pub fn Player.press_at(edit self, time: Int, keys: Str) {
-  @wait(time - @run().now())
-  @press(keys)
-}
+// Times are in milliseconds from the start of the run, whose first note is usually due at 4000.
+pub fn Player.wait_until(edit self, time: Int) { @wait(time - @run().now()) }
 
-// Strikes with the left stick, which starts on F5, and expects to be told `word`.
-pub fn Player.strike_at(edit self, time: Int, word: Str) {
-  @wait(time - @run().now())
-  @press("f")
-  expect @screen().lines().any(line => line.words().first() == word)
+pub fn Player.press_at(edit self, time: Int, keys: Str) {
+  @wait_until(time)
+  @press(keys)
 }
 
 // Lets the run end, with no more keys.
 pub fn Player.finish(edit self) {
   last_due = @due_times().last() else panic("a run has notes")
-  @wait(last_due + 1500 - @run().now())
+  @wait_until(last_due + 1500)
 }
 
 // Presses each group of keys at its time, and lets the run end.
@@ -141,28 +135,17 @@ pub fn Player.perform(edit self, keys: [(Int, Str)]) {
   @finish()
 }
 
-// Starts the selected tune or passage, and types the keys of the game's plan, each at its time.
-pub fn Player.play_the_plan(edit self) {
-  @press("\r")
-  @follow_the_plan(missing: [])
-}
-
-// Types the plan's keys, except the strikes for the `missing` notes, which are counted from 1.
-pub fn Player.follow_the_plan(edit self, missing: [Int]) {
+// Performs the easy way, without the strikes for the `missing` notes, which are counted from 1.
+pub fn Player.follow_the_plan(edit self, missing: [Int] = []) {
   offer = @game().offer
-  for press in offer.plan {
-    if press.command is :strike and missing.any(note => offer.cues[note - 1].at == press.at) {
-      continue
-    }
+  presses = offer.plan.filter(press => {
+    press.command is not :strike or missing.all(note => offer.cues[note - 1].at != press.at)
+  })
 
-    @wait(press.at - @run().now())
-    @press(key_for(press))
-  }
-
-  @finish()
+  @perform(presses.map(press => (press.at, key_for(press))))
 }
 
-fn key_for(press: Press) -> Text {
+fn key_for(press: Press) -> Str {
   keys = if press.hand is :left { "wsadf" } else { "ikjlh" }
   at = if press.command is :step(direction) { Int(direction) } else { 4 }
   keys[at..at + 1]
