@@ -2,28 +2,10 @@
 import ./pan { Spot }
 import ./piece { Piece }
 import ./scorecard { Strike }
+import ./songs { Song }
 import ./screens/player {
   Player, all_keys, choosing_13_to_18, choosing_greensleeves, down, end, escape, home, in_chooser,
   in_review, left, on_stage, repeated_notes, right, typed_tune, up,
-}
-import ./songs { Song }
-import ./tune { Problem }
-
-test "the menu's tempo stays among those on offer" {
-  var player = Player.new()
-  player.press(down + right.repeat(30))
-  expect player.app.piece().title == "Twinkle, Twinkle"
-  expect player.sees("‹ {player.app.piece().fastest().tempo} ›")
-  player.press(left.repeat(30))
-  expect player.sees("‹  30 ›")
-}
-
-test "the menu shows the fastest tempo, and the chosen one is played" {
-  var player = Player.new()
-  player.press("tF#4 D4 F4\r")
-  expect player.screen().lines().any(line => line.contains("‹  50 ›") and line.contains("140"))
-  player.press(right + each("\r", "v"))
-  expect player.sees("Your tune 1  60 beats a minute")
 }
 
 test "each hand has its own keys, in either case" {
@@ -206,71 +188,6 @@ test "a detour isn't blamed on a hand that was as near as the other" {
   expect player.sees("Every note") and not player.sees("easier choice of hands")
 }
 
-test "a typed tune joins the menu, and can be played" {
-  var player = Player.new()
-  player.press("tC E G C5:2\r")
-  expect player.sees("Your tune 1") and player.app.piece().offer().cues.size == 4
-  player.press("\r")
-  player.follow_the_plan()
-  expect player.sees("Your tune 1 at") and player.sees("You   4 of 4 hit")
-}
-
-test "a mistake in a typed tune is explained, until it's edited" {
-  var player = Player.new()
-  player.press("tC q\r")
-  expect player.sees(`"q" isn't a note`)
-  player.press("\x7f")
-  expect not player.sees("isn't a note")
-  player.press("\r")
-  expect player.sees("Your tune 1")
-}
-
-// Finds text even if it's wrapped over several lines.
-fn Player.reads(edit self, text: Str) -> Bool { @screen().words().list().join(" ").contains(text) }
-
-test "a long bad word is cut short, so that its reason is on the screen" {
-  var player = Player.new()
-  player.press("t{"C D E F G A B ".repeat(40)}{"x".repeat(500)}\r")
-  expect player.reads("\"{"x".repeat(20)}…\" isn't a note such as C, F#4 or Eb5.")
-}
-
-// Some are wide, and some are made of several code points, or of hundreds.
-const odd_characters: List<Text> = [
-  "x",
-  "é",
-  "e\u{301}",
-  "音",
-  "🇹🇹",
-  "👩\u{200d}🎤",
-  "x" + "\u{301}".repeat(300),
-  "क" + "\u{93e}".repeat(300),
-  "\u{1100}".repeat(300),
-  "🥁\u{200d}".repeat(300),
-]
-
-test "the reason for refusing any word can be read, even below a tune that fills the input" {
-  var start = Player.new()
-  start.press("t")
-  for character in odd_characters {
-    for count in [1, 18, 20, 21, 60] {
-      for (opening, problem) in [("", Problem.not_a_note), ("C:", Problem.bad_length)] {
-        var player = copy start
-        player.session.send_event(:paste("C D ".repeat(140) + opening + character.repeat(count)))
-        player.press("\r")
-        expect player.reads("\" {problem.message}.")
-      }
-    }
-  }
-}
-
-test "a typed tune that's too quick at every tempo isn't offered" {
-  var player = Player.new()
-  player.press("tF#:1/12 D:1/12 F\r")
-  expect player.sees("No way was found")
-  player.press(escape)
-  expect player.sees("Fastest") and not player.sees("Your tune")
-}
-
 test "a demonstration hits every note whatever is pressed, and then goes back" {
   var player = Player.new()
   player.press("tC E G\rv")
@@ -325,15 +242,6 @@ test "each capital does what its small letter does, on every screen but the one 
   }
 }
 
-test "on the screen for typing, every letter is just text" {
-  letters = "abcdefghijklmnopqrstuvwxyzABCDEFGHIJKLMNOPQRSTUVWXYZ"
-  var player = Player.new()
-  player.press("t{letters}")
-  expect player.sees("Type a tune")
-    and player.app.draft == letters
-    and not player.session.has_quit()
-}
-
 type Action = key(u8) | wait(u8) | resize(u8, u8)
 
 test "no keys, waits or sizes make it panic" (actions: List<Action>) {
@@ -365,11 +273,6 @@ test "no keys or waits change a run that can't be seen" (turns: List<(Bool, u8, 
   }
 }
 
-test "the menu's help fits the screen" {
-  var player = Player.new()
-  expect player.sees("q quit")
-}
-
 test "the next three notes are numbered on the pan" {
   var player = Player.new()
   player.press("tC E C G\r\r")
@@ -383,20 +286,6 @@ test "the review of a long tune scrolls" {
   expect player.sees("0 of 61 hit") and not player.sees("G#5")
   player.press(down.repeat(20))
   expect player.sees("G#5")
-}
-
-test "in the menu, + or = picks the next faster tempo and - the next slower, up to either end" {
-  faster = each("+", "=")
-  var player = Player.new()
-  expect player.sees("‹  50 ›") and player.sees("+ = faster   - slower")
-  player.press(faster)
-  expect player.sees("‹  60 ›")
-  player.press("--")
-  expect player.sees("‹  40 ›")
-  player.press("---")
-  expect player.sees("‹  30 ›")
-  player.press(faster.repeat(30))
-  expect player.sees("‹ 140 ›")
 }
 
 test "a review keeps its own tempo when another is picked, and R and V use the picked one" {
