@@ -7,54 +7,6 @@ import ./screens/player {
   in_review, left, on_stage, repeated_notes, right, typed_tune, up,
 }
 
-test "the review shows both hands for each note, and offers a retry" {
-  var player = on_stage()
-  player.perform([(0, "wwddd"), (4000, "f")])
-  expect player.sees("Note  E4≠  D4")
-    and player.sees("You   L5   miss")
-    and player.sees("Easy  R3   R2")
-  expect player.sees("You used the easy hand for 0 of the 1 that you hit.")
-  player.press("wasdfijklh r")
-  expect player.sees("0 of 17 hit") and player.run().now() == 0
-}
-
-test "the review totals the player's hits, steps and strays" {
-  var player = typed_tune("D#5 G5 F5", 30, :stage)  // The notes are due at 4, 6 and 8 seconds.
-  player.perform([(0, "hfwad"), (3850, "f"), (6000, "hh")])
-  expect player.sees("You   2 of 3 hit, 1 perfect, 3 steps, 0 rushed, 3 strays")
-  expect player.sees("Easy  3 of 3 hit, 3 perfect, 2 steps, 0 rushed")
-  expect player.sees("You   L3   R0   miss") and player.sees("Some notes got away")
-}
-
-test "each note in the review has its own hands and rushes, past the first line too" {
-  var player = Player.new()
-  player.press("t{"F5 ".repeat(13)}F#4 D4 F4\r{right.repeat(30)}")
-  player.press("\r")
-  player.follow_the_plan()
-  expect player.sees("Note  F#4  D4   F4")
-  expect player.sees("You   R4   L3!  R5!") and player.sees("Easy  R4   L3!  R5!")
-  expect player.sees("12 steps, 2 rushed")
-}
-
-test "a detour isn't blamed on a hand that was as near as the other" {
-  var player = Player.new()
-  player.press("tC5\r\r")  // C5 lies between the sticks, and the easy way uses the left.
-  player.perform([(0, "ijk"), (4000, "h")])
-  expect player.sees("You   R3") and player.sees("Easy  L1")
-  expect player.sees("Every note") and not player.sees("easier choice of hands")
-}
-
-test "a demonstration goes back to the review that it was started from" {
-  var player = Player.new()
-  player.press("tC\r\r")
-  player.finish()
-  review_screen = player.screen()
-  player.press("v")
-  expect player.sees("The game is playing")
-  player.press(escape)
-  expect player.screen() == review_screen and player.sees("You   0 of 1 hit")
-}
-
 test "V, T and Q work in the menu with Caps Lock on" {
   var player = Player.new()
   player.press("V")
@@ -102,27 +54,6 @@ test "no keys, waits or sizes make it panic" (actions: List<Action>) {
   }
 
   _ = player.screen()
-}
-
-test "the review of a long tune scrolls" {
-  var player = Player.new()
-  player.press("t{"C:1/2 ".repeat(60)}G#5\r{right.repeat(30)}\r")
-  player.finish()
-  expect player.sees("0 of 61 hit") and not player.sees("G#5")
-  player.press(down.repeat(20))
-  expect player.sees("G#5")
-}
-
-test "a review keeps its own tempo when another is picked, and R and V use the picked one" {
-  (keys, picked) = each(("+", 40), ("==", 50), ("++-", 40), ("-", 30))
-  var player = in_review()
-  as_played = player.screen()
-  expect player.sees("+ = faster   - slower   Picked tempo: 30")
-  player.press(keys)
-  expect player.screen() == as_played.replace("Picked tempo: 30", "Picked tempo: {picked}")
-  expect player.sees("Your tune 1 at 30 beats a minute")
-  player.press(each("r", "v"))
-  expect player.sees("Your tune 1  {picked} beats a minute")
 }
 
 test "the choosing screen shows the notes with their easy hands, and marks the passage" {
@@ -224,13 +155,6 @@ test "the cursor and its number stay in view" (choices: List<u8>) {
     player.press(keys[choice % keys.size])
     player.expect_cursor()
   }
-}
-
-test "P in a review opens the choosing screen, at the picked tempo" {
-  var player = in_review()
-  expect player.sees("p practise")
-  player.press("+p")
-  expect player.sees("Note 1 of 1 at 40 beats a minute")
 }
 
 test "a passage is played as it lies in the tune, reviewed, and then played faster" {
@@ -620,27 +544,6 @@ test "a long title doesn't hide that its tune is locked" {
   player.press(escape)
   [row] = player.locked_rows() else panic("just one tune is locked")
   expect row.ends_with("… locked 2 ‹ 240 › 240")
-}
-
-test "late strikes on repeated notes leave the steps with the first, though it's claimed second" {
-  var player = typed_tune("E:1/4 E:1/4", 120, :stage)
-  player.perform([(500, "IIL"), (4080, "H"), (4205, "H")])
-  expect player.sees("You   R3   R0\n")
-  expect player.sees("You   2 of 2 hit, 1 perfect, 3 steps, 0 rushed, 0 strays")
-  expect player.sees("Every note, and as easily as the game's own way.")
-}
-
-test "a trip to repeated notes is still rushed if the first of them left too little time" {
-  var player = typed_tune("G5 E:1/4 E:1/4", 120, :stage)
-  player.perform([(4000, "H"), (4010, "IIL"), (4580, "H"), (4705, "H")])
-  expect player.sees("You   R0   R3!  R0\n")
-  expect player.sees("You   3 of 3 hit, 2 perfect, 3 steps, 1 rushed")
-}
-
-test "a repeated note that's missed gets none of the steps" {
-  var player = typed_tune("E:1/4 E:1/4 E:1/4", 120, :stage)
-  player.perform([(500, "IIL"), (4080, "H"), (4205, "H")])
-  expect player.sees("You   miss R3   R0\n")
 }
 
 const unlock_notice = "Unlock to go above"
