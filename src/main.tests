@@ -2,6 +2,7 @@
 import sockets { FakeSignals }
 import system { FakeDisk, FakeEnv, FakeLog, FakeStdin, FakeStdout }
 import unix { FakeTerminal }
+import extra/tui
 
 with Env = FakeEnv.new(),
   Fs, Disk = FakeDisk.new(),
@@ -38,9 +39,9 @@ test "it says so if there's no terminal" {
   expect main() == 1 and Log.lines.any(line => line.contains("can't use the terminal"))
 }
 
-fn supply(notes: Str) {
-  Env.arguments = ["song.txt"]
-  Fs.files["song.txt"] = copy notes.bytes
+fn supply(notes: Str, file: Str = "song.txt") {
+  Env.arguments = [file]
+  Fs.files[file] = copy notes.bytes
 }
 
 test "a tune from a file is played through to its review" {
@@ -52,6 +53,20 @@ test "a tune from a file is played through to its review" {
   Stdin.after(9s, "q")
   expect main() == 0
   expect Stdout.out.contains("song.txt at") and Stdout.out.contains("1 of 1 hit, 1 perfect")
+}
+
+test "a file's tune is selected at the end of the menu, and is named without its folder" {
+  run_as_written()
+  supply("C E G C5:2 | - Bb:1/2 A:1/2 G:1.5", "tunes/air.txt")
+  Stdin.after(1s, "q")
+  expect main() == 0
+
+  // Play the output on a terminal emulator, up to where the screen is given back.
+  var terminal_screen = tui.Pane.new(80, 24, 0)
+  _ = terminal_screen.push(Stdout.out.cut_bytes("\x1b[?1049l").0)
+  rows = terminal_screen.frame(0).text().lines().map(line => line.words().list().join(" "))
+  row = rows.find_where(text => text == "air.txt 7 ‹ 40 › 80") else panic("it isn't selected")
+  expect rows[row - 1].starts_with("The Mountain King") and rows[row + 1] == ""
 }
 
 test "Ctrl-Z suspends the program, and the tune waits for the player afterward" {

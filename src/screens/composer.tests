@@ -28,6 +28,18 @@ test "a typed tune joins the menu, and can be played" {
   expect player.sees("Your tune 1 at") and player.sees("You   4 of 4 hit")
 }
 
+test "what was typed is still there to change, and only accepted tunes are numbered" {
+  var player = Player.new()
+  player.press("TC E\rT")
+  expect player.sees("Type a tune") and player.app.draft == "C E"
+  player.press(" H\r")
+  expect player.sees("C E H") and player.sees(`"H" isn't a note`)
+  player.press("\x7fG\r")
+  [first, second] = player.rows_with("Your tune") else panic("two tunes were accepted")
+  expect first.starts_with("Your tune 1 2 ") and second.starts_with("Your tune 2 3 ‹")
+  expect player.app.selected == player.app.pieces.size - 1
+}
+
 test "on the screen for typing, every letter is just text" {
   letters = "abcdefghijklmnopqrstuvwxyzABCDEFGHIJKLMNOPQRSTUVWXYZ"
   var player = Player.new()

@@ -7,24 +7,23 @@ import ./player {
 
 const unlock_notice = "Unlock to go above"
 
-// At 130, the right stick has to cross F5 before the left comes back over it, and not after.
-fn locked_and_sped_up() -> Player {
-  var player = typed_tune("F D#5:1/2 A#:2 C:2 C#", 60, :chooser)
-  player.press("m" + "+".repeat(7))
-  expect player.sees("at 130 beats a minute")
+// Locked at 60 and played at 130, the right stick has to cross F5 before the left comes back over
+// it, and not after.
+const early_crossing = "F D#5:1/2 A#:2 C:2 C#"
+
+// Types a tune and locks it at one tempo, and then picks another on the choosing screen.
+fn locked_tune(notes: Str, locked_at: Int, tempo: Int) -> Player {
+  var player = typed_tune(notes, locked_at, :chooser)
+  key = if tempo > locked_at { "+" } else { "-" }
+  player.press("m" + key.repeat((tempo - locked_at).abs() / 10))
+  expect player.sees("at {tempo} beats a minute")
   player
 }
 
-// Reads Greensleeves' hands off the choosing screen, for notes that are counted from 1.
+// Reads the hands off the choosing screen's first three lines, for notes that are counted from 1.
 fn Player.chooser_hands(edit self, first: Int, last: Int) -> Text {
   lines = @screen().lines()
   [lines[6], lines[9], lines[12]].join(" ").words().list()[first - 1..last].join(" ")
-}
-
-// The menu's rows that say "locked", with single spaces between their words.
-fn Player.locked_rows(edit self) -> List<Text> {
-  rows = @screen().lines().map(line => line.words().list().join(" "))
-  rows.filter(row => row.contains("locked"))
 }
 
 // Expects the notice just if + does nothing here, though the unlocked tune goes up to `fastest`.
@@ -82,9 +81,9 @@ test "only a locked tune's row in the menu says so, and its fastest tempo is tha
   var player = choosing_13_to_18()
   player.press("m+")
   player.press(escape)
-  expect player.locked_rows() == ["Greensleeves locked 37 ‹ 60 › 80"]
+  expect player.rows_with("locked") == ["Greensleeves locked 37 ‹ 60 › 80"]
   player.press(right.repeat(9) + up)
-  expect player.locked_rows() == ["Greensleeves locked 37 80 80"]
+  expect player.rows_with("locked") == ["Greensleeves locked 37 80 80"]
   player.press(down + "pm")
   player.press(escape)
 
@@ -99,7 +98,7 @@ test "a long title doesn't hide that its tune is locked" {
   player.press("p{"+".repeat(30)}m")
   expect player.sees("Hands locked from 240")
   player.press(escape)
-  [row] = player.locked_rows() else panic("just one tune is locked")
+  [row] = player.rows_with("locked") else panic("just one tune is locked")
   expect row.ends_with("… locked 2 ‹ 240 › 240")
 }
 
@@ -216,7 +215,7 @@ test "slowing down under a lock stops at each tempo, and the locked routes can b
 }
 
 test "a locked easy way takes no detour where a stick could set off earlier" {
-  var player = locked_and_sped_up()
+  var player = locked_tune(early_crossing, 60, 130)
   player.press(escape)
   player.press("\r")
   player.finish()
@@ -228,7 +227,7 @@ test "a locked easy way takes no detour where a stick could set off earlier" {
 }
 
 test "each passage of a locked easy way in which a stick sets off earlier can be played and viewed" {
-  var player = locked_and_sped_up()
+  var player = locked_tune(early_crossing, 60, 130)
   first = each(1..=5)
   last = each(first..=5)
   player.choose(first, last)
@@ -241,6 +240,46 @@ test "each passage of a locked easy way in which a stick sets off earlier can be
   player.follow_the_plan()
   expect player.sees("as easily as the game's own way")
   if (first, last) == (2, 4) { expect player.easy_row(1, 3) == "L2 R3 R3" }
+}
+
+test "a player can beat a locked easy way with the same hands" {
+  var player = locked_tune("F# G# F#5 C", 150, 30)
+  player.press(escape)
+  player.press("\r")
+  player.perform([
+    (500, "IIIJWWA"),
+    (4000, "H"),
+    (4200, "KKKK"),
+    (6000, "F"),
+    (6200, "DD"),
+    (8000, "F"),
+    (10_000, "H"),
+  ])
+  expect player.sees("You   R4   L3   L2   R4\n") and player.easy_row(1, 4) == "R4 L3 L2 R6"
+  expect player.sees("Every note, and more easily than the game's own way!")
+}
+
+test "a lock takes a longer way if that's what lets each passage have the whole tune's steps" {
+  var player = locked_tune("D5:2 D#5 D#5 C#:1/4 D#:2 G#5", 30, 140)
+  player.press(escape)
+  player.press("\r")
+  player.finish()
+  expect player.easy_row(1, 6) == "R1 L1 L0 L2! R5 R2"
+
+  player.press("p")
+  player.choose(3, 6)
+  player.press("\r")
+  expect player.spots() == (:d_sharp5, :d5)
+  player.finish()
+  expect player.easy_row(1, 4) == "L0 L2! R5 R2"
+}
+
+test "a lock loses a faster tempo at which a passage couldn't have the whole tune's steps" {
+  var player = locked_tune("A#:1/2 G#:2 F5:1/2 F5 C5:1/4 C:1/2 F5", 80, 150)
+  player.press("+")
+  expect player.sees("at 150 beats a minute") and player.sees("Unlock to go above 150")
+  player.press("M+")
+  expect player.sees("at 160 beats a minute") and player.chooser_hands(1, 7) == "L R L L R L R"
 }
 
 // ## Saying why + stops

@@ -6,6 +6,19 @@ test "the menu's help fits the screen" {
   expect player.sees("q quit")
 }
 
+test "each built-in tune has its own opening tempo, and its own fastest" {
+  var player = Player.new(), tempos = List<Text>()
+  for _ in 0..8 {
+    tempos.extend(player.rows_with("‹").filter_map(row => row.cut_text("‹ ").1))
+    player.press(down)
+  }
+
+  expect player.app.pieces.size == 8
+  expect tempos == [
+    "50 › 140", "70 › 210", "60 › 150", "40 › 80", "60 › 150", "50 › 120", "60 › 170", "60 › 150",
+  ]
+}
+
 test "the menu's tempo stays among those on offer" {
   var player = Player.new()
   player.press(down + right.repeat(30))

@@ -165,6 +165,12 @@ pub fn Player.screen(edit self) -> Text {
 
 pub fn Player.sees(edit self, text: Str) -> Bool { @screen().contains(text) }
 
+// The screen's lines that have `text`, with single spaces between their words.
+pub fn Player.rows_with(edit self, text: Str) -> List<Text> {
+  rows = @screen().lines().map(line => line.words().list().join(" "))
+  rows.filter(row => row.contains(text))
+}
+
 // Reads the letter after each number on the pan, in the numbers' order.
 pub fn Player.hints(edit self) -> Text {
   pan = @screen().lines()[7..22].join("\n")

@@ -40,6 +40,20 @@ test "a detour isn't blamed on a hand that was as near as the other" {
   expect player.sees("Every note") and not player.sees("easier choice of hands")
 }
 
+test "the far hand is blamed, though it went straight to its note" {
+  var player = typed_tune("E", 60, :stage)
+  player.perform([(500, "WWDDD"), (4000, "F")])
+  expect player.sees("You   L5\n") and player.easy_row(1, 1) == "R3"
+  expect player.sees("Every note, but there's an easier choice of hands.")
+}
+
+test "of two ways that are equally easy, the one that crosses the arms less is shown" {
+  (notes, row) = each(("E G", "R3 L3"), ("G# F", "L3 R3"))
+  var player = typed_tune(notes, 30, :stage)
+  player.finish()
+  expect player.easy_row(1, 2) == row
+}
+
 test "the review of a long tune scrolls" {
   var player = Player.new()
   player.press("t{"C:1/2 ".repeat(60)}G#5\r{right.repeat(30)}\r")
