@@ -4,7 +4,7 @@ import ./pan { Spot }
 import ./passage { Passage }
 import ./planner
 import ./retimer
-import ./run { Press, Run }
+import ./run { Press, Run, lead_in_ms }
 import ./scorecard { Cue, Scorecard, Strike }
 import ./sticks { Hand, Start, usual_start }
 import ./tune { Tune, ticks_per_beat }
@@ -15,9 +15,6 @@ pub type Tempo = Int where slowest_tempo <= it <= fastest_tempo
 pub const slowest_tempo = 30
 const fastest_tempo = 240
 const tempo_step = 10
-
-// The time before the tune starts, to read its first notes and get the sticks there.
-pub const lead_in_ms = 4000
 
 // Where a passage lies in its tune. Each note is due `skipped_ms` sooner than in the whole tune.
 pub data Excerpt { passage: Passage, skipped_ms: Int }

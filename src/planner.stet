@@ -4,6 +4,7 @@
 // It goes note by note, and keeps the easiest draft for each way that the hands might be left. It
 // never moves a stick just to clear a path, so it may miss a plan that a player could find.
 import ./effort { Effort }
+import ./leg { Leg, presses_of }
 import ./pan { Direction, Spot }
 import ./run { Press }
 import ./scorecard { Cue }
@@ -23,9 +24,6 @@ type Draft {
   crossings: Int = 0,
 }
 
-// The keys for one note. `previous` is the position of the leg before it, among that note's legs.
-pub data Leg { previous: Size, presses: List<Press> }
-
 // Returns the presses in order of time, or none if it finds no way to reach every note on time.
 // If `hands` is given, each note has to be played by its hand there.
 pub fn find_plan(cues: [Cue], hands: [Hand]? = none) -> List<Press>? {
@@ -43,17 +41,6 @@ pub fn find_plan(cues: [Cue], hands: [Hand]? = none) -> List<Press>? {
 
   easiest = drafts.find_min_by(draft => draft.rank()) else panic("a draft is always left")
   presses_of(legs_by_note, easiest)
-}
-
-// Returns the presses, in order of time, of the legs that lead to the last note's leg at `last`.
-pub fn presses_of(legs_by_note: [List<Leg>], last: Size) -> List<Press> {
-  var presses = List<Press>(), chosen = last
-  for legs in reverse legs_by_note {
-    presses.extend(legs[chosen].presses)
-    chosen = legs[chosen].previous
-  }
-
-  presses.sorted_by(press => press.at)
 }
 
 // Cuts one of these plans down to the keys for the notes that are due from `first_at` to `last_at`,

@@ -4,10 +4,9 @@
 // The planner only lets a stick cross a spot after any trip to an earlier note has. This tries
 // every order of the two sticks' steps, so it finds a timing whenever there is one. It goes note by
 // note, and keeps each position that the sticks could be in when the note is struck.
-import ./offer { lead_in_ms }
+import ./leg { Leg, presses_of }
 import ./pan { Direction, Spot }
-import ./planner { Leg }
-import ./run { Press }
+import ./run { Press, lead_in_ms }
 import ./scorecard { Cue }
 import ./sticks { Hand, Start, Sticks, rebound_ms, usual_start }
 
@@ -34,7 +33,7 @@ type Trip { route: List<Direction> = [], end: Spot }
 
 // The time from one strike to the next, which `hand` makes at `due_at`. `last_played` has the spot
 // of each hand's last note, and `trips` has each hand's way to its next.
-type Turn { hand: Hand, due_at: Int, last_played: Start, trips: [Trip; 2] }
+type Turn { hand: Hand, due_at: Int, last_played: [Spot; 2], trips: [Trip; 2] }
 
 fn turns_of(plan: [Press], start: Start, cues: [Cue]) -> List<Turn> {
   var turns = List<Turn>(), spots = [start.left, start.right]
@@ -47,8 +46,7 @@ fn turns_of(plan: [Press], start: Start, cues: [Cue]) -> List<Turn> {
         cue = cues[turns.size]
         var trips = [Trip { end: spots[0] }, Trip { end: spots[1] }]
         trips[side] = Trip { route: replace(edit routes[side], []), end: cue.spot }
-        last_played = Start { left: spots[0], right: spots[1] }
-        turns.push(Turn { hand: press.hand, due_at: cue.at, last_played, trips })
+        turns.push(Turn { hand: press.hand, due_at: cue.at, last_played: spots, trips })
         spots[side] = cue.spot
       }
     }
@@ -72,7 +70,7 @@ fn find_presses(turns: [Turn], leeway: Leeway) -> List<Press>? {
     legs_by_note.push(played.map(((_, leg)) => leg))
   }
 
-  planner.presses_of(legs_by_note, 0)
+  presses_of(legs_by_note, 0)
 }
 
 // Whether a passage can be played from each note to the end. A shorter one then can be too, since
@@ -101,7 +99,8 @@ type Position { sticks: Sticks, taken: [Size; 2] = [0, 0] }
 
 // How a run begins if this is its first note. As in the planner, it's as if both had just played.
 fn Turn.opening(self) -> Position {
-  var sticks = Sticks.new(@last_played)
+  [left, right] = @last_played
+  var sticks = Sticks.new(Start { left, right })
   sticks.wait_until(@due_at - lead_in_ms + rebound_ms)
   Position { sticks }
 }
@@ -118,14 +117,14 @@ fn Turn.play(self, positions: [Position], leeway: Leeway) -> List<(Position, Leg
     rivals.push(position)
 
     if @strike(position) is some(next) and not played.any(((rival, _)) => rival.is_as_good(next)) {
-      played.push((next, extended(leg, Press { at: @due_at, hand: @hand, command: :strike })))
+      played.push((next, leg.with_press(Press { at: @due_at, hand: @hand, command: :strike })))
     }
 
     for hand in Hand.all {
       for direction in Direction.all {
         next = @step(position, hand, direction, leeway) else continue
         untried.push_back(
-          (next, extended(leg, Press { at: next.sticks.now, hand, command: :step(direction) }))
+          (next, leg.with_press(Press { at: next.sticks.now, hand, command: :step(direction) }))
         )
       }
     }
@@ -150,7 +149,7 @@ fn Turn.step(
   if spot.distance(trip.end) >= trip.route.size - taken { return none }
 
   // In a passage that ends with this note, the idle hand stays on its last one.
-  if hand == @hand and spot == @last_played.of(hand.other()) { return none }
+  if hand == @hand and spot == @last_played[Int(hand.other())] { return none }
 
   start =
     max(max(position.sticks.now, stick.free_at), if spot == other.from { other.free_at } else { 0 })
@@ -170,8 +169,6 @@ fn Turn.strike(self, position: Position) -> Position? {
   next.taken[Int(@hand)] = 0
   next
 }
-
-fn extended(leg: Leg, press: Press) -> Leg { Leg { ..leg, presses: leg.presses + [press] } }
 
 // All of a position but its times.
 data Place { left: Spot, right: Spot, taken: [Size; 2] }

@@ -8,6 +8,9 @@ import ./sticks { Hand, Start, Stick, Sticks, usual_start }
 // that was held down would keep the stick busy long after it was let go.
 const max_waiting = 7
 
+// The time before the tune starts, to read its first notes and get the sticks there.
+pub const lead_in_ms = 4000
+
 // The run goes on for this long after its last note.
 const ending_ms = 1500
 

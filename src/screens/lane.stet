@@ -1,7 +1,7 @@
 // Draws the tune scrolling toward the strike line.
 import extra/tui { Frame, Style }
-import /src/offer { Tempo, lead_in_ms }
-import /src/run { Run }
+import /src/offer { Tempo }
+import /src/run { Run, lead_in_ms }
 import /src/scorecard { Cue, window_ms }
 import ./palette
 
