@@ -1,12 +1,15 @@
-// The tempos at which a tune is offered. The planner only proposes: a tempo is offered once its
-// plan has been played through under the game's own rules, and has hit every note.
+// A tune at one tempo, with the easy way to play it. Its plan comes from the planner, from the
+// retimer, or out of a whole tune's plan. Those only propose: nothing is offered until its plan has
+// been played through under the game's own rules, and has hit every note.
+part offer/passages
+
 import ./pan { Spot }
 import ./passage { Passage }
 import ./planner
 import ./retimer
 import ./run { Press, Run, lead_in_ms }
 import ./scorecard { Cue, Scorecard, Strike }
-import ./sticks { Hand, Start, usual_start }
+import ./sticks { Hand, Start, step_ms, usual_start }
 import ./tune { Tune, ticks_per_beat }
 
 // In beats per minute.
@@ -19,6 +22,9 @@ const tempo_step = 10
 // Where a passage lies in its tune. Each note is due `skipped_ms` sooner than in the whole tune.
 pub data Excerpt { passage: Passage, skipped_ms: Int }
 
+// The search that a plan's times come from. Only a lock ever needs the retimer.
+type Search = planner | retimer
+
 // A whole tune or a passage of one, with the easy way to play it.
 pub type Offer {
   pub readonly tempo: Tempo,
@@ -29,8 +35,7 @@ pub type Offer {
   pub readonly hands: List<Hand>,
   // This is none for a whole tune, as it's played from the menu.
   pub readonly excerpt: Excerpt?,
-  // Whether the plan has another tempo's routes. Its times then can't just be cut for a passage.
-  is_retimed: Bool = false,
+  timed_by: Search,
 }
   claim is_flawless(rehearse(@start, @cues, @plan))
   claim @hands.size == @cues.size
@@ -56,7 +61,7 @@ pub fn Offer.at_tempo(tune: Tune, tempo: Tempo) -> Offer? {
 
   cues = cues_for(tune, tempo)
   plan = try planner.find_plan(cues)
-  Offer.checked(tempo, usual_start, cues, plan, none)
+  Offer.checked(tempo, usual_start, cues, plan, :planner)
 }
 
 fn Offer.checked(
@@ -64,12 +69,13 @@ fn Offer.checked(
   start: Start,
   take cues: List<Cue>,
   take plan: List<Press>,
-  excerpt: Excerpt?,
+  timed_by: Search,
+  excerpt: Excerpt? = none,
 ) -> Offer {
   card = rehearse(start, cues, plan)
-  if not is_flawless(card) { panic("the planner's plan misses a note") }
+  if not is_flawless(card) { panic("a proposed plan misses a note") }
   hands = card.hits.map(hit => hit?.hand else panic("every note was hit"))
-  Offer { tempo, start, cues, plan, hands, excerpt }
+  Offer { tempo, start, cues, plan, hands, excerpt, timed_by }
 }
 
 // This whole tune at the same tempo, with the hands that `learned` has at its own. It takes no more
@@ -90,7 +96,7 @@ pub fn Offer.locked_to(self, learned: Offer) -> Offer? {
   planned = @with_hands(learned.hands)
   if planned is some(offer) and offer.step_count() <= learned.step_count() { return planned }
   plan = retimer.retime_tune(learned.plan, @cues) else return planned
-  retimed = Offer { ..Offer.checked(@tempo, @start, @cues, plan, none), is_retimed: true }
+  retimed = Offer.checked(@tempo, @start, @cues, plan, :retimer)
   if retimed.hands != learned.hands or retimed.step_count() != learned.step_count() {
     panic("the retimed plan has other hands or steps than it was given")
   }
@@ -111,88 +117,12 @@ fn Offer.with_hands(self, hands: [Hand]) -> Offer? {
 
   if @hands == hands { return self }
   plan = try planner.find_plan(@cues, hands)
-  offer = Offer.checked(@tempo, @start, @cues, plan, none)
+  offer = Offer.checked(@tempo, @start, @cues, plan, :planner)
   if offer.hands != hands {
     panic("the planner's plan has other hands than it was given")
   }
 
   offer
-}
-
-// The passage as it lies in this whole tune.
-pub fn Offer.for_passage(self, passage: Passage) -> Offer {
-  require @excerpt is none and passage.note_count == @cues.size
-
-  // It has just the passage's notes. The first is due at 4000 ms, and they're spaced as they were.
-  claim result.tempo == @tempo and result.excerpt?.passage == passage
-  claim result.cues.size == passage.last - passage.first + 1
-  claim every i in 0..result.cues.size {
-    cue = @cues[passage.first + i]
-    result.cues[i].spot == cue.spot and result.cues[i].at - 4000 == cue.at - @cues[passage.first].at
-  }
-
-  claim @leaves_on(:left, passage.first, result.start.left)
-  claim @leaves_on(:right, passage.first, result.start.right)
-
-  // Practice never teaches other hands or steps than the whole tune's.
-  claim every i in 0..result.cues.size { result.hands[i] == @hands[passage.first + i] }
-  claim every i in 0..result.cues.size {
-    result.planned_card().hits[i] is some(hit)
-      and @planned_card().hits[passage.first + i] is some(in_tune)
-      and hit.hand == in_tune.hand
-      and hit.steps == in_tune.steps
-  }
-
-  (first_at, last_at) = (@cues[passage.first].at, @cues[passage.last].at)
-  skipped_ms = first_at - lead_in_ms
-  cues = @cues[passage.first..=passage.last].map(cue => Cue { ..cue, at: cue.at - skipped_ms })
-  start = Start {
-    left: @spot_before(passage.first, :left),
-    right: @spot_before(passage.first, :right),
-  }
-
-  var plan = planner.cut_plan(@plan, first_at, last_at, skipped_ms)
-  if @is_retimed {
-    plan = retimer.retime_passage(plan, start, cues) else panic("each passage was found a plan")
-  }
-
-  offer = Offer.checked(@tempo, start, cues, plan, Excerpt { passage, skipped_ms })
-  if not has_same_trips(offer.planned_card().hits, @planned_card().hits, passage.first) {
-    panic("the passage's plan has other hands or steps than the whole tune's")
-  }
-
-  prove has_same_trips(offer.planned_card().hits, @planned_card().hits, passage.first)
-  prove offer.planned_card().hits.size == offer.cues.size
-  prove every i in 0..offer.cues.size {
-    offer.planned_card().hits[i]?.steps == @planned_card().hits[passage.first + i]?.steps
-  }
-
-  offer
-}
-
-// Whether each hit has the hand and steps of its note in the tune, where they begin at `first`.
-fn has_same_trips(hits: [Strike?], in_tune: [Strike?], first: Size) -> Bool {
-  every i in 0..hits.size {
-    hits[i]?.hand == in_tune[first + i]?.hand and hits[i]?.steps == in_tune[first + i]?.steps
-  }
-}
-
-// Whether the notes before `note` leave a hand on `spot`: that of its last one, or its start.
-spec fn Offer.leaves_on(self, hand: Hand, note: Int, spot: Spot) -> Bool {
-  if @is_idle(hand, 0, note) { return spot == @start.of(hand) }
-  every last in 0..note {
-    if @hands[last] == hand and @is_idle(hand, last + 1, note) { spot == @cues[last].spot }
-  }
-}
-
-spec fn Offer.is_idle(self, hand: Hand, from: Int, until: Int) -> Bool {
-  every i in from..until { @hands[i] != hand }
-}
-
-// The last spot that a hand plays before this note, or where it started if there's none.
-fn Offer.spot_before(self, note: Size, hand: Hand) -> Spot {
-  played = @hands[..note].find_last_where(used => used == hand) else return @start.of(hand)
-  @cues[played].spot
 }
 
 // How the run goes for someone who follows the plan.

@@ -43,31 +43,6 @@ pub fn find_plan(cues: [Cue], hands: [Hand]? = none) -> List<Press>? {
   presses_of(legs_by_note, easiest)
 }
 
-// Cuts one of these plans down to the keys for the notes that are due from `first_at` to `last_at`,
-// and moves them `skipped_ms` earlier. The routes are kept, since planning again with more time to
-// spare could change a hand or its steps. They still work from where the earlier notes left the
-// sticks, since a draft never relies on a later note to move a stick out of the way.
-pub fn cut_plan(plan: [Press], first_at: Int, last_at: Int, skipped_ms: Int) -> List<Press> {
-  // A step belongs to the next note that its hand strikes.
-  var presses = List<Press>(), is_kept = [false; 2]
-  for press in reverse plan {
-    if press.command is :strike { is_kept[Int(press.hand)] = first_at <= press.at <= last_at }
-    if is_kept[Int(press.hand)] { presses.push(Press { ..press, at: press.at - skipped_ms }) }
-  }
-
-  presses.reverse()
-
-  // A stick sets off as soon as it can, which may be in the time that's skipped. Such steps are put
-  // off, and taken one at a time in the same order, so that a stick still waits for the other. Only
-  // each hand's first trip can start before the first note, and the lead-in has room for both.
-  for i, edit press in presses {
-    if press.at >= first_at - skipped_ms { break }
-    press.at = max(press.at, (i + 1) * step_ms)
-  }
-
-  presses
-}
-
 // Of two drafts that are equally easy, the one that crosses the arms less is better.
 fn Draft.rank(self) -> (Int, Int) { (@effort.total(), @crossings) }
 
