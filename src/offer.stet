@@ -1,7 +1,7 @@
 // A tune at one tempo, with the easy way to play it. Its plan comes from the planner, from the
 // retimer, or out of a whole tune's plan. Those only propose: nothing is offered until its plan has
 // been played through under the game's own rules, and has hit every note.
-part offer/passages
+part offer/locks, offer/passages
 
 import ./pan { Spot }
 import ./passage { Passage }
@@ -78,52 +78,7 @@ fn Offer.checked(
   Offer { tempo, start, cues, plan, hands, excerpt, timed_by }
 }
 
-// This whole tune at the same tempo, with the hands that `learned` has at its own. It takes no more
-// steps either, if `learned`'s routes can be retimed. Returns none if no workable plan was found.
-pub fn Offer.locked_to(self, learned: Offer) -> Offer? {
-  require @excerpt is none and learned.cues.size == @cues.size
-
-  // Only the easy way changes, and hands that it has already are never refused.
-  claim if result is some(offer) { offer.hands == learned.hands and offer.has_notes_of(self) }
-  claim if @hands == learned.hands { result is not none }
-  claim if @hands == learned.hands and @step_count() <= learned.step_count() { result == self }
-
-  // Retiming never loses the planner's tempo, or adds to its steps.
-  claim if @with_hands(learned.hands) is some(found) {
-    result is some(offer) and offer.step_count() <= found.step_count()
-  }
-
-  planned = @with_hands(learned.hands)
-  if planned is some(offer) and offer.step_count() <= learned.step_count() { return planned }
-  plan = retimer.retime_tune(learned.plan, @cues) else return planned
-  retimed = Offer.checked(@tempo, @start, @cues, plan, :retimer)
-  if retimed.hands != learned.hands or retimed.step_count() != learned.step_count() {
-    panic("the retimed plan has other hands or steps than it was given")
-  }
-
-  retimed
-}
-
 pub fn Offer.step_count(self) -> Int { @plan.count(press => press.command is :step(_)) }
-
-// This whole tune at the same tempo, with each note played by its hand in `hands`. Returns none if
-// the planner finds no workable plan for them.
-fn Offer.with_hands(self, hands: [Hand]) -> Offer? {
-  require @excerpt is none and hands.size == @cues.size
-
-  // Only the easy way changes, and hands that it has already are never refused.
-  claim if result is some(offer) { offer.hands == hands and offer.has_notes_of(self) }
-  claim if @hands == hands { result == self }
-
-  if @hands == hands { return self }
-  plan = try planner.find_plan(@cues, hands)
-  offer = Offer.checked(@tempo, @start, @cues, plan, :planner)
-  if offer.hands != hands {
-    panic("the planner's plan has other hands than it was given")
-  }
-
-  offer
-}
 
 // How the run goes for someone who follows the plan.
 pub fn Offer.planned_card(self) -> Scorecard {
