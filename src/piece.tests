@@ -1,7 +1,7 @@
 import sim
-import ./model { Move }
 import ./pan { Spot }
 import ./songs { Song }
+import ./timing_model { Move }
 
 fn Piece.tempos(self) -> List<Int> { @offers.map(offered => Int(offered.tempo)) }
 
@@ -126,7 +126,7 @@ fn can_follow_routes(learned: Offer, usual: Offer) -> Bool {
     }
   }
 
-  model.can_be_timed(:f5, :g5, moves)
+  timing_model.can_be_timed(:f5, :g5, moves)
 }
 
 // Whether the passage from `first` to the end could have `learned`'s hands and numbers of steps at
@@ -147,7 +147,7 @@ fn can_keep_steps(learned: Offer, usual: Offer, first: Size) -> Bool {
     moves[hand].push(:strike(usual.cues[note].at - usual.cues[first].at + 4000))
   }
 
-  model.can_be_timed(spots[0], spots[1], moves)
+  timing_model.can_be_timed(spots[0], spots[1], moves)
 }
 
 // A plan has a strike for each note, so the one with fewer keys has fewer steps.

@@ -1,5 +1,6 @@
 import sim
-import ./model { Model, Move }
+import ./model { Model }
+import ./timing_model { Move }
 
 fn cues_at(notes: [(Spot, Int)]) -> List<Cue> { notes.map(((spot, at)) => Cue { spot, at }) }
 
@@ -99,6 +100,6 @@ test "routes are timed just if the plain model can time them, and are kept" (siz
   }
 
   found = find_presses(turns_of(untimed(trips.join(" ")), usual_start, cues), :same_route)
-  expect (found is not none) == model.can_be_timed(:f5, :g5, moves)
+  expect (found is not none) == timing_model.can_be_timed(:f5, :g5, moves)
   if found is some(plan) { expect trips_in(plan, usual_start, cues) == trips.join(" ") }
 }
