@@ -1,9 +1,9 @@
 // The rules of play, written again from NOTES.md in the plainest way, a millisecond at a time. It
 // shares no logic or constant with the game, so that one slip can't change both.
 import ./pan { Direction, Spot }
-import ./run { Command, Feedback, Outcome }
+import ./run { Command, Feedback, Outcome, Press }
 import ./scorecard { Cue, Strike }
-import ./sticks { Hand }
+import ./sticks { Hand, Start }
 
 pub data ModelHand {
   spot: Spot,
@@ -25,6 +25,19 @@ pub data Model {
 pub fn Model.new(cues: [Cue], left: Spot = :f5, right: Spot = :g5) -> Model {
   hands = [ModelHand { spot: left }, ModelHand { spot: right }]
   Model { cues: copy cues, hits: List<Strike?>.filled(cues.size, none), hands }
+}
+
+// Plays a plan, which has to hit each note on the dot and strike nothing else. Returns the hits.
+pub fn play_plan(plan: [Press], start: Start, cues: [Cue]) -> List<Strike?> {
+  var model = Model.new(cues, start.left, start.right)
+  for press in plan {
+    model.wait(press.at - model.now)
+    expect model.now == press.at
+    model.press(press.hand, press.command)
+  }
+
+  expect model.hits.map(hit => hit?.at else -1) == cues.map(cue => cue.at) and model.strays == 0
+  model.hits
 }
 
 pub fn Model.press(edit self, hand: Hand, command: Command) {

@@ -1,5 +1,5 @@
 import sim
-import ./model { Model }
+import ./model
 import ./songs { Song }
 
 fn tempos_for(notes: Str) -> List<Int> {
@@ -52,24 +52,12 @@ fn any_tune(size: Int, twelfths: [Int] = [1, 2, 3, 4, 6, 9, 12]) -> Tune {
   tune.parse(text)
 }
 
-// Plays the offer's plan in the plain model, where it has to hit each note on the dot.
-fn modeled(offer: Offer) -> Model {
-  var model = Model.new(offer.cues, offer.start.left, offer.start.right)
-  for press in offer.plan {
-    model.wait(press.at - model.now)
-    expect model.now == press.at
-    model.press(press.hand, press.command)
-  }
-
-  expect model.hits.map(hit => hit?.at else -1) == offer.cues.map(cue => cue.at)
-  expect model.strays == 0
-  model
-}
+fn Offer.hits_in_model(self) -> List<Strike?> { model.play_plan(@plan, @start, @cues) }
 
 test "the plan for a tune's fastest tempo hits every note in the plain model too" (size: u8) {
   offers = offers_for(any_tune(1 + size % 10))
   fastest = offers.last() else return
-  _ = modeled(fastest)
+  _ = fastest.hits_in_model()
 }
 
 // The notes are counted from 1.
@@ -95,7 +83,7 @@ test "a passage's first note is due at 4000, even after a rest" {
 test "steps that the whole tune takes long before a passage are taken in its lead-in" {
   offer = passage_of("C:64 E", 60, 2, 2)
   expect offer.start == Start { left: :c4, right: :g5 }
-  expect modeled(offer).hits == [Strike { hand: :right, spot: :e4, at: 4000, steps: 3 }]
+  expect offer.hits_in_model() == [Strike { hand: :right, spot: :e4, at: 4000, steps: 3 }]
 }
 
 test "the check refuses a passage that has another hand, or other steps" {
@@ -141,7 +129,7 @@ test "a passage's plan hits every note in the plain model too" (size: u8) {
   first = Sim.below(whole.cues.size)
   last = first + Sim.below(whole.cues.size - first)
   offer = whole.for_passage(Passage { first, last, note_count: whole.cues.size })
-  expect modeled(offer).hits == offer.planned_card().hits
+  expect offer.hits_in_model() == offer.planned_card().hits
 }
 
 // Whether each hand has time to rebound and go straight to its next note, with nothing in its way.
@@ -196,7 +184,7 @@ test "a passage keeps its steps where a stick starts on a spot that the other cr
   ]
   (notes, locked_at, tempo, steps) = each(cases)
   whole = locked(notes, locked_at, tempo) else panic("the routes can be played")
-  expect whole.step_count() == steps and modeled(whole).hits == whole.planned_card().hits
+  expect whole.step_count() == steps and whole.hits_in_model() == whole.planned_card().hits
   check_every_passage(whole)
 }
 
@@ -216,7 +204,7 @@ test "kept hands hit every note in the plain model too, and every passage has th
   learned = offers[Sim.below(offers.size)]
   kept = offers.filter_map(usual => usual.locked_to(learned))
   for whole in kept { check_every_passage(whole) }
-  expect modeled(kept[kept.size - 1]).hits.filter_map(hit => hit?.hand) == learned.hands
+  expect kept[kept.size - 1].hits_in_model().filter_map(hit => hit?.hand) == learned.hands
 }
 
 test "every passage of a song has the hands that are kept from its slowest or fastest tempo" {

@@ -1,5 +1,5 @@
 import sim
-import ./model { Model }
+import ./model
 import ./timing_model { Move }
 
 fn cues_at(notes: [(Spot, Int)]) -> List<Cue> { notes.map(((spot, at)) => Cue { spot, at }) }
@@ -26,21 +26,16 @@ fn untimed(trips: Str) -> List<Press> {
   plan
 }
 
-// Plays the plan in the plain model, where it has to hit each note on the dot. Returns its trips,
-// written as `untimed` reads them.
-fn trips_in(plan: [Press], start: Start, cues: [Cue]) -> Text {
-  var played = Model.new(cues, start.left, start.right)
+// Returns a plan's trips, written as `untimed` reads them.
+fn trips_in(plan: [Press]) -> Text {
   var routes: [Text; 2] = ["", ""], trips = List<Text>()
   for press in plan {
-    played.wait(press.at - played.now)
-    played.press(press.hand, press.command)
     match press.command {
       :step(direction) => routes[Int(press.hand)].add(direction.name[..1])
       :strike => trips.push(press.hand.letter + replace(edit routes[Int(press.hand)], ""))
     }
   }
 
-  expect played.hits.map(hit => hit?.at else -1) == cues.map(cue => cue.at) and played.strays == 0
   trips.join(" ")
 }
 
@@ -48,7 +43,8 @@ test "a stick crosses a spot before the other does, though its note comes later"
   // The left leaves F5 for the second time at 4400, which is too late for the right to follow it.
   cues = cues_at([(:f4, 4000), (:d_sharp5, 4400), (:a_sharp4, 4500)])
   plan = retime_tune(untimed("Ld Luu Rlll"), cues) else panic("the right can go first")
-  expect trips_in(plan, usual_start, cues) == "Ld Luu Rlll"
+  _ = model.play_plan(plan, usual_start, cues)
+  expect trips_in(plan) == "Ld Luu Rlll"
 }
 
 test "routes have no timing if a stick can't rebound and take its steps" {
@@ -61,7 +57,8 @@ test "a passage keeps its routes if it can, and otherwise its numbers of steps" 
   start = Start { left: :c5, right: :g5 }
   cues = cues_at([(:c5, 4000), (:c4, 4250), (:d_sharp5, due)])
   plan = retime_passage(untimed("L Ld Rllu"), start, cues) else panic("the right can go above")
-  expect trips_in(plan, start, cues) == trips
+  _ = model.play_plan(plan, start, cues)
+  expect trips_in(plan) == trips
 }
 
 test "a tune has no timing if one of its passages would need more steps" {
@@ -101,5 +98,8 @@ test "routes are timed just if the plain model can time them, and are kept" (siz
 
   found = find_presses(turns_of(untimed(trips.join(" ")), usual_start, cues), :same_route)
   expect (found is not none) == timing_model.can_be_timed(:f5, :g5, moves)
-  if found is some(plan) { expect trips_in(plan, usual_start, cues) == trips.join(" ") }
+  if found is some(plan) {
+    _ = model.play_plan(plan, usual_start, cues)
+    expect trips_in(plan) == trips.join(" ")
+  }
 }
