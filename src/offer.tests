@@ -143,35 +143,37 @@ fn could_be_in_time(cues: [Cue], hands: [Hand]) -> Bool {
   true
 }
 
-test "a song keeps one tempo's hands at every other that they could be in time for" {
+test "a song's locked hands have a plan at each tempo that they could be in time for" {
   offers = offers_for(tune.parse(each(Song.all).notes))
   for learned in offers {
     for usual in offers {
       found = usual.locked_to(learned)
       expect (found is not none) == could_be_in_time(usual.cues, learned.hands)
-      kept = found else continue
-      expect kept.hands == learned.hands and kept.tempo == usual.tempo and kept.cues == usual.cues
-      expect kept.plan.size == learned.plan.size
+      locked = found else continue
+      expect locked.hands == learned.hands
+        and locked.tempo == usual.tempo
+        and locked.cues == usual.cues
+      expect locked.step_count() == learned.step_count()
     }
   }
 }
 
-test "kept hands have a plan at each slower tempo, with no more steps" (size: u8) {
+test "locked hands have a plan at each slower tempo, with no more steps" (size: u8) {
   offers = offers_for(any_tune(2 + size % 7, short_and_long))
   learned = offers.last() else return
   for usual in offers {
-    expect usual.locked_to(learned) is some(kept) and kept.plan.size <= learned.plan.size
+    expect usual.locked_to(learned) is some(locked) and locked.step_count() <= learned.step_count()
   }
 }
 
 // Returns the tune at `tempo`, as it is when it's locked at `locked_at`.
-fn locked(notes: Str, locked_at: Tempo, tempo: Tempo) -> Offer? {
+fn locked_offer(notes: Str, locked_at: Tempo, tempo: Tempo) -> Offer? {
   learned = Offer.at_tempo(tune.parse(notes), locked_at) else panic("that tempo isn't offered")
   usual = Offer.at_tempo(tune.parse(notes), tempo) else panic("that tempo isn't offered")
   usual.locked_to(learned)
 }
 
-test "kept hands have a plan at a tempo where the planner finds none" {
+test "locked hands have a plan at a tempo where the planner finds none" {
   offers = offers_for(tune.parse("C5 D#5:2 D5:1/2 E4:1/4 E5:2 F5"))
   learned = offers.first_where(usual => usual.tempo == 160) else panic("160 is offered")
   expect offers.all(usual => usual.tempo > 160 or usual.locked_to(learned) is not none)
@@ -183,7 +185,7 @@ test "a passage keeps its steps where a stick starts on a spot that the other cr
     ("F:1/3 G:2 C:1/2 C5 G5:1/3 B", 70, 120, 11),
   ]
   (notes, locked_at, tempo, steps) = each(cases)
-  whole = locked(notes, locked_at, tempo) else panic("the routes can be played")
+  whole = locked_offer(notes, locked_at, tempo) else panic("the routes can be played")
   expect whole.step_count() == steps and whole.hits_in_model() == whole.planned_card().hits
   check_every_passage(whole)
 }
@@ -193,21 +195,22 @@ test "a passage keeps its steps where a stick starts on a spot that the other cr
 // the third note, the left starts on D#5, and the right has to go around.
 test "routes aren't kept at a faster tempo where a passage couldn't have their steps" {
   notes = "D5:2 D#5 D#5 C#:1/4 D#:2 G#5"
-  expect locked(notes, 30, 130)?.step_count() == 9 and locked(notes, 30, 140)?.step_count() == 11
-  expect locked("A#:1/2 G#:2 F5:1/2 F5 C5:1/4 C:1/2 F5", 80, 160) is none
+  expect locked_offer(notes, 30, 130)?.step_count() == 9
+    and locked_offer(notes, 30, 140)?.step_count() == 11
+  expect locked_offer("A#:1/2 G#:2 F5:1/2 F5 C5:1/4 C:1/2 F5", 80, 160) is none
 }
 
-test "kept hands hit every note in the plain model too, and every passage has them" (size: u8) {
+test "locked hands hit every note in the plain model too, and every passage has them" (size: u8) {
   set_time_limit(120s)
   offers = offers_for(any_tune(2 + size % 7, short_and_long))
   if offers.is_empty() { return }
   learned = offers[Sim.below(offers.size)]
-  kept = offers.filter_map(usual => usual.locked_to(learned))
-  for whole in kept { check_every_passage(whole) }
-  expect kept[kept.size - 1].hits_in_model().filter_map(hit => hit?.hand) == learned.hands
+  locked = offers.filter_map(usual => usual.locked_to(learned))
+  for whole in locked { check_every_passage(whole) }
+  expect locked[locked.size - 1].hits_in_model().filter_map(hit => hit?.hand) == learned.hands
 }
 
-test "every passage of a song has the hands that are kept from its slowest or fastest tempo" {
+test "every passage of a song has the hands that are locked at its slowest or fastest tempo" {
   set_time_limit(120s)
   offers = offers_for(tune.parse(each(Song.all).notes))
   learned = offers[each(0, offers.size - 1)]

@@ -150,7 +150,6 @@ fn can_keep_steps(learned: Offer, usual: Offer, first: Size) -> Bool {
   timing_model.can_be_timed(spots[0], spots[1], moves)
 }
 
-// A plan has a strike for each note, so the one with fewer keys has fewer steps.
 test "a lock offers each tempo that its routes can be played at, with no more steps" (_: u8) {
   set_time_limit(120s)
   var piece = any_crossing() else return
@@ -159,8 +158,8 @@ test "a lock offers each tempo that its routes can be played at, with no more st
   learned = copy piece.offer()
   piece.toggle_lock()
   for usual in unlocked.offers {
-    kept = piece.offers.first_where(offered => offered.tempo == usual.tempo)
-    if kept is some(offered) and offered.plan.size <= learned.plan.size { continue }
+    locked = piece.offers.first_where(offered => offered.tempo == usual.tempo)
+    if locked is some(offered) and offered.step_count() <= learned.step_count() { continue }
 
     // The one excuse for routes that can be played is a passage that couldn't have their steps.
     expect usual.tempo > learned.tempo
