@@ -1,8 +1,7 @@
 import sim
 import ./model
+import ./scorecard { cues_at }
 import ./timing_model { Move }
-
-fn cues_at(notes: [(Spot, Int)]) -> List<Cue> { notes.map(((spot, at)) => Cue { spot, at }) }
 
 table direction_of(letter: u8) -> Direction {
   'u'  => :up

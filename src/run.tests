@@ -1,8 +1,9 @@
 import sim
 import ./model { Model }
 import ./pan { Spot }
+import ./scorecard { cues_at }
 
-fn run_of(notes: [(Spot, Int)]) -> Run { Run.new(notes.map(((spot, at)) => Cue { spot, at })) }
+pub fn run_of(notes: [(Spot, Int)]) -> Run { Run.new(cues_at(notes)) }
 
 fn Run.press_all(edit self, hand: Hand, commands: [Command]) {
   for command in commands { @press(hand, command) }

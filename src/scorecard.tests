@@ -1,3 +1,5 @@
+pub fn cues_at(notes: [(Spot, Int)]) -> List<Cue> { notes.map(((spot, at)) => Cue { spot, at }) }
+
 fn strike_at(spot: Spot, at: Int) -> Strike { Strike { hand: :left, spot, at, steps: 0 } }
 
 fn repeated_c() -> Scorecard {

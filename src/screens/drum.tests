@@ -1,7 +1,5 @@
 import /src/pan { Direction }
-import /src/scorecard { Cue }
-
-fn run_of(notes: [(Spot, Int)]) -> Run { Run.new(notes.map(((spot, at)) => Cue { spot, at })) }
+import /src/run { run_of }
 
 // Returns the column and row at which the text starts.
 fn place_of(run: Run, text: Str) -> (Int, Int)? {
