@@ -3,6 +3,37 @@ import /src/offer { Offer, offers_for }
 import /src/pan { Spot }
 import /src/tune
 
+test "a note scrolls in, and starts on the line when it's due" {
+  var run = Run.new([Cue { spot: :e4, at: 4000 }])
+  expect draw(run, 60, 80).text().lines()[1].char_list().find('E') == line_column + 50
+  run.advance_to(4000)
+  expect draw(run, 60, 80).text().lines()[1].char_list().find('E') == line_column
+}
+
+test "quick notes don't run together" {
+  run = Run.new([Cue { spot: :c_sharp4, at: 500 }, Cue { spot: :f_sharp4, at: 660 }])
+  expect draw(run, 60, 80).text().contains("C#4 F#4")
+}
+
+test "a note's style says whether it's coming, due, missed or hit, and by which hand" {
+  (now, strikes, style) = each(
+    (779, false, palette.bright),
+    (780, false, Style { ..palette.bright, reverse: true }),
+    (1220, false, Style { ..palette.bright, reverse: true }),
+    (1221, false, Style { ..palette.bad, strike: true }),
+    (1000, true, Style { ..palette.of_hand(:right), reverse: true }),
+  )
+  var run = Run.new([Cue { spot: :g5, at: 1000 }])
+  run.advance_to(now)
+  if strikes { run.press(:right, :strike) }
+  expect draw(run, 60, 80).runs()[3].first_where(piece => piece.text == "G5")?.style == style
+}
+
+test "a note that's on the beat is on a beat's mark" {
+  run = Run.new([Cue { spot: :e4, at: 4000 }])
+  expect draw(run, 60, 80).text().lines()[0].char_list()[line_column + 50] == '·'
+}
+
 test "a grace note isn't hidden by the note after it" {
   tempo = each(120, 240)
   offered = Offer.at_tempo(tune.parse("C#:1/12 F#"), tempo) else panic("each note has a hand")
