@@ -4,25 +4,44 @@ import ./run { Run }
 import ./scorecard { Cue, Strike }
 import ./sticks { usual_start }
 
-// Plays notes that are a second apart, each with a hand and a number of steps, or not at all.
-fn way(trips: [(Hand, Int)?]) -> Way {
-  var card = Scorecard.new(List.filled_by(trips.size, i => Cue { spot: :c4, at: 4000 + i * 1000 }))
-  for i, trip in trips {
+// Plays notes that are a second apart. Each is hit by a hand that took some steps, or is missed.
+fn way_of(notes: [(Spot, (Hand, Int)?)]) -> Way {
+  var card =
+    Scorecard.new(List.filled_by(notes.size, i => Cue { spot: notes[i].0, at: 4000 + i * 1000 }))
+  for i, (spot, trip) in notes {
     (hand, steps) = trip else continue
-    _ = card.record(Strike { hand, spot: :c4, at: card.cues[i].at, steps })
+    _ = card.record(Strike { hand, spot, at: card.cues[i].at, steps })
   }
 
   Way.of(card, usual_start)
 }
 
+// For tests in which only the numbers of steps matter. Every note is on one spot.
+fn way_with_steps(trips: [(Hand, Int)?]) -> Way { way_of(trips.map(trip => (Spot.c4, trip))) }
+
+// Each hand takes the steps that it needs to reach its note, and then this many more.
+fn way_with_detours(notes: [(Spot, Hand, Int)]) -> Way {
+  var places = [Spot.f5, Spot.g5], played = List<(Spot, (Hand, Int)?)>()
+  for (spot, hand, wasted) in notes {
+    from = replace(edit places[Int(hand)], spot)
+    played.push((spot, (hand, from.distance(spot) + wasted)))
+  }
+
+  way_of(played)
+}
+
 fn against_easy(trips: [(Hand, Int)?]) -> Comparison {
-  Comparison { played: way(trips), easy: way([(:left, 2), (:right, 2), (:left, 2)]) }
+  Comparison {
+    played: way_with_steps(trips),
+    easy: way_with_steps([(:left, 2), (:right, 2), (:left, 2)]),
+  }
 }
 
 test "a trip is rushed if it takes over half the time since that hand's own last note" {
-  expect way([(:left, 1), (:left, 4)]).effort == Effort { steps: 5, rushes: 1 }
-  expect way([(:left, 1), (:left, 3)]).effort == Effort { steps: 4, rushes: 0 }
-  expect way([(:left, 1), (:right, 1), (:left, 4)]).effort == Effort { steps: 6, rushes: 0 }
+  expect way_with_steps([(:left, 1), (:left, 4)]).effort == Effort { steps: 5, rushes: 1 }
+  expect way_with_steps([(:left, 1), (:left, 3)]).effort == Effort { steps: 4, rushes: 0 }
+  expect way_with_steps([(:left, 1), (:right, 1), (:left, 4)]).effort
+    == Effort { steps: 6, rushes: 0 }
 }
 
 test "a miss neither agrees nor differs" {
@@ -36,8 +55,9 @@ expect against_easy([(:right, 2), (:left, 2), (:left, 2)]).verdict() == :as_easy
 expect against_easy([(:left, 4), (:right, 2), (:left, 2)]).verdict() == :wandering
 
 test "the far hand is a harder choice than the near one" {
-  easy = way_through([(:d4, :right, 0)])
-  expect Comparison { played: way_through([(:d4, :left, each(0, 2))]), easy }.verdict() == :harder
+  easy = way_with_detours([(:d4, :right, 0)])
+  expect Comparison { played: way_with_detours([(:d4, :left, each(0, 2))]), easy }.verdict()
+    == :harder
 }
 
 test "only a hit within 90 ms counts as perfect" {
@@ -49,27 +69,14 @@ test "only a hit within 90 ms counts as perfect" {
 }
 
 test "each trip is marked as rushed or not, and a miss doesn't use a hand's time" {
-  trips = way([(:left, 1), (:left, 4), none, (:left, 6), (:right, 4)]).trips
+  trips = way_with_steps([(:left, 1), (:left, 4), none, (:left, 6), (:right, 4)]).trips
   expect trips.map(trip => trip?.is_rushed else false) == [false, true, false, false, false]
 }
 
 test "a rushed trip costs as much as two steps" {
-  rushed = way([(:left, 0), (:left, 4)])
-  expect Comparison { played: rushed, easy: way([(:left, 3), (:left, 3)]) }.verdict() == :as_easy
-}
-
-// Plays notes that are a second apart, each with a hand, and some steps more than it needs.
-fn way_through(notes: [(Spot, Hand, Int)]) -> Way {
-  var card =
-    Scorecard.new(List.filled_by(notes.size, i => Cue { spot: notes[i].0, at: 4000 + i * 1000 }))
-  var places = [Spot.f5, Spot.g5]
-  for i, (spot, hand, wasted) in notes {
-    steps = places[Int(hand)].distance(spot) + wasted
-    _ = card.record(Strike { hand, spot, at: card.cues[i].at, steps })
-    places[Int(hand)] = spot
-  }
-
-  Way.of(card, usual_start)
+  rushed = way_with_steps([(:left, 0), (:left, 4)])
+  expect Comparison { played: rushed, easy: way_with_steps([(:left, 3), (:left, 3)]) }.verdict()
+    == :as_easy
 }
 
 test "a hand's first trip is measured from where that stick started" {
@@ -82,9 +89,10 @@ test "a hand's first trip is measured from where that stick started" {
 type Choice { spot: Spot, easy_hand: Hand, played_hand: Hand, detours: u8 }
 
 test "the hands are blamed just if they'd be harder even without detours" (notes: List<Choice>) {
-  easy = way_through(notes.map(note => (note.spot, note.easy_hand, 0)))
-  straight = way_through(notes.map(note => (note.spot, note.played_hand, 0)))
-  played = way_through(notes.map(note => (note.spot, note.played_hand, Int(note.detours % 3) * 2)))
+  easy = way_with_detours(notes.map(note => (note.spot, note.easy_hand, 0)))
+  straight = way_with_detours(notes.map(note => (note.spot, note.played_hand, 0)))
+  played =
+    way_with_detours(notes.map(note => (note.spot, note.played_hand, Int(note.detours % 3) * 2)))
   expect (Comparison { played, easy }.verdict() is :harder)
     == (straight.effort.total() > easy.effort.total())
 }
