@@ -1,9 +1,11 @@
 // Sets the player's choice of hands beside the easy one that the game worked out.
 import ./effort { Effort }
-import ./scorecard { Cue, Scorecard, Strike }
+import ./repeated_notes { is_in_order, stays_put, steps_by_note }
+import ./scorecard { Cue, Scorecard }
 import ./sticks { Hand, Start }
 
-// The hand that played a note, and how it got there from its last note.
+// The hand that played a note, and how it got there from its last note. If repeated notes were
+// claimed out of order, `steps` isn't that of the note's own `Strike` (see repeated_notes.stet).
 pub data Trip { hand: Hand, steps: Int, is_rushed: Bool }
 
 // One way through a tune. `trips` has a place for each note, which is none for a miss.
@@ -13,114 +15,6 @@ pub data Way {
   // What the same hands would take if each stick went straight from note to note.
   direct_effort: Effort = Effort {},
   perfects: Int = 0,
-}
-
-spec fn is_perfect(card: Scorecard, note: Int) -> Bool {
-  card.hits.get(note) is some(some(hit)) and -90 <= hit.at - card.cues[note].at <= 90
-}
-
-// One hand hit the note `first`, and then the note `second`, with no step between the two strikes.
-spec fn stays_put(hits: [Strike?], first: Int, second: Int) -> Bool {
-  hits[first] is some(a)
-    and hits[second] is some(b)
-    and a.hand == b.hand
-    and a.at < b.at
-    and every i in 0..hits.size {
-      if i != first and hits[i] is some(hit) and hit.hand == a.hand and a.at <= hit.at <= b.at {
-        hit.steps == 0
-      }
-    }
-}
-
-// Each hand hit its notes in the order that they're due.
-spec fn is_in_order(hits: [Strike?]) -> Bool {
-  every j in 0..hits.size {
-    every i in 0..j {
-      if hits[i] is some(a) and hits[j] is some(b) and a.hand == b.hand { a.at < b.at }
-    }
-  }
-}
-
-// A late strike can claim the second of two repeated notes, and leave the first to the next strike.
-// So the steps that brought a stick to a spot are moved to the earliest note that it hit there.
-fn steps_by_note(hits: [Strike?]) -> List<Int> {
-  claim result.size == hits.size and result.sum() == hits.sum(hit => hit?.steps else 0)
-  claim every i in 0..hits.size {
-    if hits[i] is none { result[i] == 0 }
-  }
-
-  claim if is_in_order(hits) {
-    every i in 0..hits.size { result[i] == (hits[i]?.steps else 0) }
-  }
-
-  claim every a in 0..hits.size {
-    every b in 0..hits.size {
-      if stays_put(hits, a, b) { result[max(a, b)] == 0 }
-    }
-  }
-
-  var steps = hits.map(hit => hit?.steps else 0), earliest: [Size?; 2] = [none, none]
-  order = notes_as_struck(hits)
-  for done, note in order {
-    invariant steps.size == hits.size and steps.sum() == hits.sum(hit => hit?.steps else 0)
-    invariant every p in done..order.size { steps[order[p]] == (hits[order[p]]?.steps else 0) }
-    invariant if is_in_order(hits) {
-      every i in 0..hits.size { steps[i] == (hits[i]?.steps else 0) }
-    }
-
-    // Of the notes that a hand has hit since it last moved, only `earliest` can have steps.
-    invariant every hand: Hand {
-      if earliest[Int(hand)] is some(holder) {
-        any p in 0..done { order[p] == holder and hits[holder]?.hand == hand }
-      }
-    }
-
-    invariant every p in 0..done {
-      if hits[order[p]] is some(hit) and is_still(hits, order, hit.hand, p + 1, done) {
-        earliest[Int(hit.hand)] is some(holder)
-          and (holder == order[p] or (holder < order[p] and steps[order[p]] == 0))
-      }
-    }
-
-    // The rule holds for the strikes so far.
-    invariant every q in 0..done {
-      every p in 0..q {
-        if hits[order[q]] is some(hit) and hits[order[p]]?.hand == hit.hand {
-          if is_still(hits, order, hit.hand, p + 1, q + 1) { steps[max(order[p], order[q])] == 0 }
-        }
-      }
-    }
-
-    hit = hits[note] else continue
-    if hit.steps == 0 and earliest[Int(hit.hand)] is some(holder) {
-      if holder < note { continue }
-      steps.swap(holder, note)
-    }
-
-    earliest[Int(hit.hand)] = note
-  }
-
-  steps
-}
-
-// The hand took no step on its way to any of the notes in `order[from..until]`.
-spec fn is_still(hits: [Strike?], order: [Size], hand: Hand, from: Int, until: Int) -> Bool {
-  every p in from..until {
-    if hits[order[p]] is some(hit) and hit.hand == hand { hit.steps == 0 }
-  }
-}
-
-// Where a missed note comes in this order doesn't matter.
-fn notes_as_struck(hits: [Strike?]) -> List<Size> {
-  claim every note in result { note < hits.size }
-  claim every i in 0..hits.size { result.has(i) }
-  claim every j in 0..result.size {
-    every i in 0..j {
-      result[i] != result[j] and (hits[result[i]]?.at else 0) <= (hits[result[j]]?.at else 0)
-    }
-  }
-
-  List<Size>.filled_by(hits.size, note => note).sorted_by(note => hits[note]?.at else 0)
 }
 
 pub fn Way.of(card: Scorecard, start: Start) -> Way {
@@ -147,6 +41,9 @@ pub fn Way.of(card: Scorecard, start: Start) -> Way {
   steps = steps_by_note(card.hits)
   var way = Way {}, last_notes = Hand.all.map(hand => Cue { spot: start.of(hand), at: 0 })
   for i, cue in card.cues {
+    // The proof goes through without this, but only after a long search.
+    invariant way.effort.steps == steps[..i].sum()
+
     hit = card.hits[i] else {
       way.trips.push(none)
       continue
@@ -166,6 +63,10 @@ pub fn Way.of(card: Scorecard, start: Start) -> Way {
   }
 
   way
+}
+
+spec fn is_perfect(card: Scorecard, note: Int) -> Bool {
+  card.hits.get(note) is some(some(hit)) and -90 <= hit.at - card.cues[note].at <= 90
 }
 
 pub fn Way.hit_count(self) -> Int { @trips.count(trip => trip is not none) }

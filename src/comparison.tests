@@ -1,7 +1,7 @@
 import sim
 import ./pan { Direction, Spot }
 import ./run { Run }
-import ./scorecard { Cue, Strike }
+import ./scorecard { Strike }
 import ./sticks { usual_start }
 
 // Plays notes that are a second apart. Each is hit by a hand that took some steps, or is missed.

@@ -9,7 +9,8 @@ const perfect_ms = 90
 // A note, and the time at which it's due.
 pub data Cue { spot: Spot, at: Int }
 
-// `steps` is how far the hand has traveled since it last claimed a note.
+// `steps` is how far the hand has traveled since it last claimed a note. The review's `Trip.steps`
+// for the same note can differ, if repeated notes were claimed out of order.
 pub data Strike { hand: Hand, spot: Spot, at: Int, steps: Int }
 
 pub table Timing | label: Str {
