@@ -3,6 +3,7 @@ import extra/term_ui as ui
 import ./app { App, Review }
 import ./screens/chooser
 import ./screens/composer
+import ./screens/launch
 import ./screens/menu
 import ./screens/review
 import ./screens/shortcut
@@ -17,8 +18,7 @@ pub fn show(edit app: App) {
     :composer => composer.show(edit app)
     :chooser(cursor) => {
       chooser.show(edit app.pieces[app.selected], edit cursor)
-      if ui.is_pressed(:enter) { app.play(ui.elapsed().ms()) }
-      if shortcut.is_pressed('v') { app.demonstrate(ui.elapsed().ms()) }
+      launch.handle_keys(edit app, play_key: :enter)
     }
     :stage(game) => {
       stage.show(edit game, title)
@@ -33,8 +33,7 @@ pub fn show(edit app: App) {
       review.show(finished, app.pieces[app.selected])
       tempo.handle_keys(edit app.piece())
       if shortcut.is_pressed('p') { app.choose_passage() }
-      if shortcut.is_pressed('r') { app.play(ui.elapsed().ms()) }
-      if shortcut.is_pressed('v') { app.demonstrate(ui.elapsed().ms()) }
+      launch.handle_keys(edit app, play_key: :char('r'))
     }
   }
 

@@ -3,6 +3,7 @@ import extra/term_ui as ui
 import extra/tui { Run }
 import /src/app { App }
 import /src/piece { Piece }
+import ./launch
 import ./palette
 import ./shortcut
 import ./tempo
@@ -53,8 +54,7 @@ pub fn show(edit app: App) {
   if ui.is_pressed(:left) { app.piece().slow_down() }
   if ui.is_pressed(:right) { app.piece().speed_up() }
   tempo.handle_keys(edit app.piece())
-  if ui.is_pressed(:enter) { app.play(ui.elapsed().ms()) }
-  if shortcut.is_pressed('v') { app.demonstrate(ui.elapsed().ms()) }
+  launch.handle_keys(edit app, play_key: :enter)
   if shortcut.is_pressed('p') { app.choose_passage() }
   if shortcut.is_pressed('t') { app.screen = :composer }
   if shortcut.is_pressed('q') { ui.quit() }
