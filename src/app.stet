@@ -65,6 +65,14 @@ pub fn App.new() -> App {
 
 pub fn App.piece(self) -> edit Piece { @pieces[@selected] }
 
+// The run or the demonstration that's on the screen.
+pub fn App.game(self) -> edit Game {
+  match edit @screen {
+    :stage(game) | :demonstration(game, _) => game
+    else => panic("no tune is being played")
+  }
+}
+
 // Whether the screen is about a passage, and not the whole tune as it's played from the menu.
 fn App.is_practising(self) -> Bool {
   match @screen {
@@ -100,6 +108,11 @@ pub fn App.demonstrate(edit self, clock: Int) {
 
   shown = Game.new(@picked_offer(), :demonstration, clock)
   @screen = :demonstration(shown, replace(edit @screen, :menu))
+}
+
+// The player's run leads to its review, and a demonstration goes back to where it was started.
+pub fn App.finish_run(edit self) {
+  if @screen is :stage(game) { @screen = :review(Review.of(game)) } else { @go_back() }
 }
 
 // From the review of a whole tune, the passage is first set around the earliest miss.

@@ -1,7 +1,9 @@
 // The screen on which the player chooses a passage to practise.
 import extra/term_ui as ui
 import extra/tui { Run }
+import /src/app { App }
 import /src/piece { Piece }
+import ./launch
 import ./palette
 import ./shortcut
 import ./tempo
@@ -18,7 +20,23 @@ fn help(piece: Piece) -> List<Text> {
   ]
 }
 
-pub fn show(edit piece: Piece, edit cursor: Size) {
+pub fn show(edit app: App) {
+  :chooser(cursor) = edit app.screen else panic("no passage is being chosen")
+  draw(app.pieces[app.selected], edit cursor)
+  handle_keys(edit app, cursor)
+}
+
+fn handle_keys(edit app: App, cursor: Size) {
+  edit piece = app.piece()
+  if ui.is_pressed(:char('[')) { piece.choose(piece.passage.with_first(cursor)) }
+  if ui.is_pressed(:char(']')) { piece.choose(piece.passage.with_last(cursor)) }
+  if shortcut.is_pressed('m') { piece.toggle_lock() }
+  tempo.handle_keys(edit piece)
+  launch.handle_keys(edit app, play_key: :enter)
+}
+
+// The grid moves the cursor itself.
+fn draw(piece: Piece, edit cursor: Size) {
   ui.column(gap: 1, padding: (2, 1), () => {
     ui.column(() => {
       ui.label(piece.title, style: palette.strong)
@@ -53,11 +71,6 @@ pub fn show(edit piece: Piece, edit cursor: Size) {
       for line in help(piece) { ui.label(line, style: palette.faint) }
     })
   })
-
-  if ui.is_pressed(:char('[')) { piece.choose(piece.passage.with_first(cursor)) }
-  if ui.is_pressed(:char(']')) { piece.choose(piece.passage.with_last(cursor)) }
-  if shortcut.is_pressed('m') { piece.toggle_lock() }
-  tempo.handle_keys(edit piece)
 }
 
 // The cursor and the passage have marks of their own, so that neither depends on color.

@@ -71,7 +71,7 @@ test "M does nothing in a run, a demonstration or a review" {
   var player = typed_tune("C", 30, :chooser)
   player.press(each("", "m"))
   player.press(each("\r", "v"))
-  if player.game().performer is :player and each(true, false) { player.finish() }
+  if player.app.game().performer is :player and each(true, false) { player.finish() }
   before = copy player.app
   player.press(each("m", "M"))
   expect player.app == before

@@ -16,6 +16,22 @@ const columns = [
 ]
 
 pub fn show(edit app: App) {
+  draw(edit app)
+  handle_keys(edit app)
+}
+
+fn handle_keys(edit app: App) {
+  if ui.is_pressed(:left) { app.piece().slow_down() }
+  if ui.is_pressed(:right) { app.piece().speed_up() }
+  tempo.handle_keys(edit app.piece())
+  launch.handle_keys(edit app, play_key: :enter)
+  if shortcut.is_pressed('p') { app.choose_passage() }
+  if shortcut.is_pressed('t') { app.screen = :composer }
+  if shortcut.is_pressed('q') { ui.quit() }
+}
+
+// The list moves the selection itself.
+fn draw(edit app: App) {
   ui.column(gap: 1, padding: (2, 1), () => {
     ui.label("Two Sticks, One Pan", style: palette.bright)
     ui.text(
@@ -50,14 +66,6 @@ pub fn show(edit app: App) {
       )
     })
   })
-
-  if ui.is_pressed(:left) { app.piece().slow_down() }
-  if ui.is_pressed(:right) { app.piece().speed_up() }
-  tempo.handle_keys(edit app.piece())
-  launch.handle_keys(edit app, play_key: :enter)
-  if shortcut.is_pressed('p') { app.choose_passage() }
-  if shortcut.is_pressed('t') { app.screen = :composer }
-  if shortcut.is_pressed('q') { ui.quit() }
 }
 
 fn cell(piece: Piece, column: Size, is_selected: Bool) -> Text {

@@ -2,7 +2,6 @@
 // that only one file needs is at the top of that file.
 import extra/term_ui as ui
 import /src/app { App }
-import /src/game { Game }
 import /src/pan { Spot }
 import /src/run { Press, Run }
 import /src/view
@@ -137,7 +136,7 @@ pub fn Player.perform(edit self, keys: [(Int, Str)]) {
 
 // Performs the easy way, without the strikes for the `missing` notes, which are counted from 1.
 pub fn Player.follow_the_plan(edit self, missing: [Int] = []) {
-  offer = @game().offer
+  offer = @app.game().offer
   presses = offer.plan.filter(press => {
     press.command is not :strike or missing.all(note => offer.cues[note - 1].at != press.at)
   })
@@ -197,14 +196,7 @@ pub fn Player.expect_cursor(edit self) {
 
 // ## Looking behind the screen
 
-pub fn Player.game(self) -> Game {
-  match @app.screen {
-    :stage(game) | :demonstration(game, _) => game
-    else => panic("no tune is being played")
-  }
-}
-
-pub fn Player.run(self) -> Run { @game().run }
+pub fn Player.run(self) -> Run { @app.game().run }
 
 pub fn Player.spots(self) -> (Spot, Spot) { (@run().sticks.left.spot, @run().sticks.right.spot) }
 

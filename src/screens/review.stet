@@ -1,18 +1,33 @@
 // The screen after a run, which compares the player's hands with the easy ones, note by note.
 import extra/term_ui as ui
 import extra/tui { Run, Style }
-import /src/app { Review }
+import /src/app { App, Review }
 import /src/comparison { Trip, Way }
 import /src/offer { Offer }
 import /src/piece { Piece }
+import ./launch
 import ./palette
+import ./shortcut
 import ./tempo
 
 const margin = 2
 const heading_width = 6
 const note_width = 5
 
-pub fn show(review: Review, piece: Piece) {
+pub fn show(edit app: App) {
+  :review(finished) = app.screen else panic("no run is being reviewed")
+  draw(finished, app.piece())
+  handle_keys(edit app)
+}
+
+// None of a stick's keys does anything here, since the player may still be pressing them.
+fn handle_keys(edit app: App) {
+  tempo.handle_keys(edit app.piece())
+  if shortcut.is_pressed('p') { app.choose_passage() }
+  launch.handle_keys(edit app, play_key: :char('r'))
+}
+
+fn draw(review: Review, piece: Piece) {
   comparison = review.comparison
   ui.column(gap: 1, padding: (margin, 1), () => {
     ui.column(() => {

@@ -1,6 +1,7 @@
 // The screen on which a tune is played.
 import extra/term_ui as ui
 import extra/tui { Frame, Style }
+import /src/app { App }
 import /src/game { Game, Performer }
 import /src/run { Command, Outcome }
 import /src/sticks { Hand }
@@ -37,7 +38,14 @@ table key_guide(hand: Hand) -> [Str; 6] {
   :right => ["Right stick", "", "I", "J K L", "", "H strikes"]
 }
 
-pub fn show(edit game: Game, title: Str) {
+pub fn show(edit app: App) {
+  title = app.piece().title
+  play(edit app.game(), title)
+  if app.game().run.is_over() { app.finish_run() }
+}
+
+// The game only moves on, or takes keys, while the whole pan can be seen.
+fn play(edit game: Game, title: Str) {
   clock = ui.elapsed().ms()
   ui.with_size((columns, rows) => {
     fits = columns >= width and rows >= height
