@@ -67,7 +67,7 @@ fn draw(piece: Piece, edit cursor: Size) {
     })
 
     ui.column(() => {
-      if piece.is_held_back() { ui.styled_text([tempo.notice(piece)]) }
+      for notice in tempo.notices(piece) { ui.styled_text([notice]) }
       for line in help(piece) { ui.label(line, style: palette.faint) }
     })
   })

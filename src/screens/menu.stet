@@ -57,13 +57,8 @@ fn draw(edit app: App) {
         "↑↓ tune   ←→ tempo   Enter play   v view easy way   t type notes   q quit",
         style: palette.faint,
       )
-      ui.styled_text(
-        [
-          Run { text: "{tempo.help}   p practise a passage   ", style: palette.faint },
-          tempo.notice(app.piece()),
-        ],
-        wraps: false,
-      )
+      help = Run { text: "{tempo.help}   p practise a passage   ", style: palette.faint }
+      ui.styled_text([help] + tempo.notices(app.piece()), wraps: false)
     })
   })
 }

@@ -54,11 +54,9 @@ fn draw(review: Review, piece: Piece) {
         "↑↓ scroll   r retry   v view the easy way   p practise   Esc {back}",
         style: palette.faint,
       )
-      ui.styled_text([
-        Run { text: "{tempo.help}   ", style: palette.faint },
-        Run { text: "Picked tempo: {piece.offer().tempo}   ", style: palette.strong },
-        tempo.notice(piece),
-      ])
+      help = Run { text: "{tempo.help}   ", style: palette.faint }
+      picked = Run { text: "Picked tempo: {piece.offer().tempo}   ", style: palette.strong }
+      ui.styled_text([help, picked] + tempo.notices(piece))
     })
   })
 }

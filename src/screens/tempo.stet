@@ -6,10 +6,10 @@ import ./palette
 
 pub const help = "+ = faster   - slower"
 
-// Says why + does nothing, if that's because of a lock. Otherwise it's empty.
-pub fn notice(piece: Piece) -> Run {
-  text = if piece.is_held_back() { "Unlock to go above {piece.offer().tempo}" } else { "" }
-  Run { text, style: palette.bright }
+// Says why + does nothing, if that's because of a lock. Otherwise the list is empty.
+pub fn notices(piece: Piece) -> List<Run> {
+  if not piece.is_held_back() { return [] }
+  [Run { text: "Unlock to go above {piece.offer().tempo}", style: palette.bright }]
 }
 
 pub fn handle_keys(edit piece: Piece) {
