@@ -96,22 +96,23 @@ fn draw(game: Game, title: Str) -> Frame {
   tally = "{card.hit_count()} of {card.cues.size} hit"
   frame.put(width - 1 - tally.size, 0, tally, palette.strong)
 
-  frame.put_frame(
-    0,
-    1,
-    lane.draw(game.run, game.offer.tempo, width, game.offer.excerpt?.skipped_ms else 0),
-  )
-  hints: [Hand]? = if game.offer.excerpt is none { none } else { game.offer.hands[..] }
-  frame.put_frame((width - drum.width) / 2, drum_row, drum.draw(game.run, hints))
-  for hand in Hand.all { draw_panel(edit frame, game, hand) }
   if game.offer.excerpt is some(excerpt) {
+    draw_lane_and_pan(edit frame, game, excerpt.skipped_ms, hints: game.offer.hands[..])
     frame.put(1, drum_row, excerpt.passage.name(), palette.strong)
     frame.put(width - 1 - hint_key.size, drum_row, hint_key, palette.faint)
+  } else {
+    draw_lane_and_pan(edit frame, game, skipped_ms: 0, hints: none)
   }
 
+  for hand in Hand.all { draw_panel(edit frame, game, hand) }
   (hint, style) = footer(game.performer, game.is_paused)
   put_centered(edit frame, width / 2, height - 1, hint, style)
   frame
+}
+
+fn draw_lane_and_pan(edit frame: Frame, game: Game, skipped_ms: Int, hints: [Hand]?) {
+  frame.put_frame(0, 1, lane.draw(game.run, game.offer.tempo, width, skipped_ms))
+  frame.put_frame((width - drum.width) / 2, drum_row, drum.draw(game.run, hints))
 }
 
 table footer(performer: Performer, is_paused: Bool) -> (Str, Style) {
