@@ -36,8 +36,8 @@
 - Nothing is saved. A typed tune, and each tune's passage, last until the program ends.
 
 ### Playing
-- In a run from the menu, the sticks start on F5 and G5, four seconds before the tune.
-- A stick is busy for 100 ms after a strike. Sticks don't move diagonally.
+- A run from the menu starts four seconds before the tune, even if that opens with a rest.
+- A stick is busy for 100 ms after a strike.
 - A busy stick remembers up to seven keys, and drops any more. A strike is judged when it lands, not
   when its key was pressed.
 - A stick that's blocked forgets its waiting keys. A step into the rim is ignored. If both sticks
@@ -49,8 +49,8 @@
 
 ### The easy way and the review
 - A choice of hands is easy if it takes little effort. Effort is the steps taken on the way to hits,
-  even those before a stray, plus two for each rushed trip. A trip is rushed if it takes over half
-  the time since that hand's last note, or since the start of the run if it's that hand's first.
+  even those before a stray, plus two for each rushed trip. Whether a hand's first trip is rushed
+  is measured from the start of the run.
 - Of two ways that are equally easy, the game takes the one that crosses the arms less.
 - The planner has to find a workable, easy way, but not every playable tempo or the very easiest way.
   It never moves a stick just to clear a path, and doesn't try every route. So a player may do better

@@ -1,5 +1,36 @@
-// What holds on every screen. The tests of each screen and feature are in screens/.
-import ./screens/player { Player, all_keys, escape, in_chooser, in_review, on_stage }
+// Tests that span the screens. Those of one screen or feature are in screens/.
+import ./screens/player { Player, all_keys, escape, in_chooser, in_review, left, on_stage }
+
+test "README.md's first tune goes as it's shown" {
+  var player = Player.new()
+  player.press("tE D C\r{left.repeat(30)}\r")
+  expect player.sees("╭─────╮┏━━━━━┓╭─────╮┏━━━━━┓╭─ 2 ─╮")
+  expect player.sees("│ A#4 │┃ F5  ┃│ C5  │┃ G5  ┃│ D4  │")
+  player.perform([
+    (1000, "IIL"),
+    (4000, "H"),
+    (4500, "KK"),
+    (6000, "H"),
+    (6500, "JJK"),
+    (8000, "H"),
+  ])
+  expect player.screen().lines()[1..=10].map(line => line.trim()) == [
+    "Your tune 1 at 30 beats a minute",
+    "Every note, but there's an easier choice of hands.",
+    "",
+    "You   3 of 3 hit, 3 perfect, 8 steps, 0 rushed, 0 strays",
+    "Easy  3 of 3 hit, 3 perfect, 7 steps, 0 rushed",
+    "You used the easy hand for 2 of the 3 that you hit.",
+    "",
+    "Note  E4   D4   C4≠",
+    "You   R3   R2   R3",
+    "Easy  R3   R2   L2",
+  ]
+
+  player.press("r")
+  player.perform([(1000, "IIL"), (4000, "H"), (4500, "KK"), (6000, "H"), (6500, "SD"), (8000, "F")])
+  expect player.sees("You   R3   R2   L2\n") and player.sees("as easily as the game's own way")
+}
 
 test "V, T and Q work in the menu with Caps Lock on" {
   var player = Player.new()
