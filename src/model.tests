@@ -1,5 +1,5 @@
-// The rules of play, written again from NOTES.md in the plainest way, a millisecond at a time. It
-// shares no logic or constant with the game, so that one slip can't change both.
+// The rules of play, written again from README.md and NOTES.md in the plainest way, a millisecond
+// at a time. It shares no logic or constant with the game, so that one slip can't change both.
 import ./pan { Direction, Spot }
 import ./run { Command, Feedback, Outcome, Press }
 import ./scorecard { Cue, Strike }

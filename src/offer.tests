@@ -27,7 +27,7 @@ const short_and_long = [1, 2, 3, 4, 6, 12, 24, 96, 200]
 
 fn Offer.hits_in_model(self) -> List<Strike?> { model.play_plan(@plan, @start, @cues) }
 
-// Works out each passage from the whole tune's hits, as NOTES.md describes it.
+// Works out each passage from the whole tune's hits, as README.md describes it.
 fn check_every_passage(whole: Offer) {
   hits = whole.planned_card().hits.filter_map(hit => hit)
   var spots = [Spot.f5, Spot.g5]

@@ -1,5 +1,5 @@
 // Types into the built program, PROGRAM, on a terminal of its own, and checks what it draws.
-// Whatever depends on exact timing is tested in src/view.tests instead.
+// Whatever depends on exact timing is tested in src/screens/ instead.
 import exec
 import io
 import net
